@@ -1,0 +1,62 @@
+// These tests run the real server on a simulated network, disk and clock.
+import json
+import tasks
+import server/access_test { Customer }
+import server/request_search
+import server/scenarios { Reply, TestClient, anonymous, as_user, day, kill, start, wait }
+
+fn with_server(scenario: fn()) { scenarios.run(main, scenario) }
+
+fn sign_up(name: Str) -> TestClient {
+  as_user(name).with_login(anonymous().post("/join", "name={name}&password={name}+password", :form))
+}
+
+fn log_in(name: Str) -> TestClient {
+  as_user(name)
+    .with_login(anonymous().post("/login", "name={name}&password={name}+password", :form))
+}
+
+fn add_rig(player: TestClient, name: Str) -> Reply {
+  player.post("/rig", json.object().put("name", name).finish())
+}
+
+test "a player runs one rig, which survives a crash" with scenarios {
+  with_server(() => {
+    ann = sign_up("ann")
+    expect ann.get("/rig").text_at("error") == "no_rig"
+    expect add_rig(ann, " ").status() == 400
+    expect add_rig(ann, "x".repeat(81)).status() == 400
+    statuses = simulate(only: [], () => tasks.map_index(2, _ => add_rig(ann, "Mule").status()))
+    expect statuses.sorted() == [201, 409]
+
+    kill()
+    start([])
+    expect ann.get("/rig").text_at("name") == "Mule"
+  })
+}
+
+// The next two tests find each route by themselves. If they can't make a request work, send that
+// route one here.
+fn set_up_customer(name: Str) -> Customer {
+  (owner, spare) = (sign_up(name), log_in(name))
+  expect add_rig(owner, "{name} express").status() == 201
+  Customer { people: [owner], leavers: [(spare, spare.new_request("POST", "/logout", ""))] }
+}
+
+test "each route keeps players apart" with scenarios {
+  set_time_limit(5m)
+  access_test.run(with_server, set_up_customer)
+}
+
+test "no sequence of requests breaks a rule" (seed: request_search.Seed) with scenarios {
+  request_search.run(with_server, seed, set_up_customer)
+}
+
+test "an old session needs the password to delete the account" with scenarios {
+  with_server(() => {
+    ann = sign_up("ann")
+    wait(day)
+    expect ann.delete("/me").status() == 403
+    expect ann.call("DELETE", "/me", `{"password":"ann password"}`).status() == 204
+  })
+}
