@@ -10,11 +10,13 @@ import server/http
 import server/members
 import server/saved_state
 import ./api/accounts
+import ./api/highway
 import ./api/rigs
 import ./state { database }
 
 fn add_routes(edit router: http.Router<Text>) {
   accounts.add_routes(edit router)
+  highway.add_routes(edit router)
   rigs.add_routes(edit router)
   router.health("/healthz", () => true)
 }

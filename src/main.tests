@@ -60,3 +60,11 @@ test "an old session needs the password to delete the account" with scenarios {
     expect ann.call("DELETE", "/me", `{"password":"ann password"}`).status() == 204
   })
 }
+
+test "anyone can read the map" with scenarios {
+  with_server(() => {
+    map = anonymous().get("/map")
+    expect map.text_at("home") == "juniper" and map.int_at("places.size") == 22
+    expect map.json_at("roads.0") == `{"between":["port_ansel","dots_diner"],"miles":40}`
+  })
+}
