@@ -1,0 +1,33 @@
+// How long roads and docks take. Trucks in the same place in the same hour meet the same delay.
+// Without a Luck, these give the usual time, for a forecast.
+import ./atlas { Place, Road }
+import ./clock { Minute, hour }
+import ./luck { Luck }
+
+// A clear road takes a minute a mile, and this is what traffic adds for a truck that sets out now.
+pub fn traffic_minutes(luck: Luck?, road: Road, now: Minute) -> Int {
+  is_near_town = road.from.is_town or road.to.is_town
+  usual = road.miles * slowdown_percent(now.floor_div(hour).floor_mod(24), is_near_town) / 100
+  known = luck else return usual
+
+  var dice = known.dice(:traffic, [Int(road.from), Int(road.to), now.floor_div(hour)])
+  has_wreck = dice.below(800) < road.miles
+  usual + if has_wreck { dice.between(10, 60) } else { 0 }
+}
+
+table slowdown_percent(hour_of_day: Int, is_near_town: Bool) -> Int {
+  7..=8 or 16..=17 | true  => 50
+  6..=19           | true  => 15
+  6..=19           | false => 5
+  _                | _     => 0
+}
+
+const usual_dock_minutes = 75
+
+// How long it takes to load or unload a truck that's served now.
+pub fn dock_minutes(luck: Luck?, place: Place, now: Minute) -> Int {
+  known = luck else return usual_dock_minutes
+  var dice = known.dice(:dock, [Int(place), now.floor_div(hour)])
+  is_backed_up = dice.below(6) == 0
+  if is_backed_up { dice.between(120, 240) } else { dice.between(45, 90) }
+}

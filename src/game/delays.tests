@@ -1,0 +1,15 @@
+const into_town = Road { from: :big_als, to: :marrow_city, miles: 40 }
+
+test "the roads into town are slow at rush hour, and clear at night" {
+  expect [3, 8, 12].map(at => traffic_minutes(none, into_town, at * hour)) == [0, 20, 6]
+}
+
+test "a delay is the same all hour, and never saves time" (luck: Luck, hours: u16) {
+  now = Int(hours) * hour
+  traffic = traffic_minutes(luck, into_town, now)
+  expect 0 <= traffic - traffic_minutes(none, into_town, now) <= 60
+  expect traffic == traffic_minutes(luck, into_town, now + 59)
+
+  dock = dock_minutes(luck, :ironvale, now)
+  expect 45 <= dock <= 240 and dock == dock_minutes(luck, :ironvale, now + 59)
+}
