@@ -21,6 +21,8 @@ pub type Hours {
 
 pub Hours is store.Row
 
+pub fn Hours.new() -> Hours { Hours {} }
+
 pub fn Hours.left_today(self) -> Int { daily_limit - @driven_today }
 
 pub fn Hours.left_this_week(self) -> Int { weekly_limit - @driven_this_week }
