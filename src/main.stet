@@ -7,35 +7,52 @@ import system
 import server/auth
 import server/config
 import server/http
+import server/jobs
 import server/members
+import server/rules
 import server/saved_state
 import ./api/accounts
 import ./api/highway
+import ./api/loads
 import ./api/rigs
+import ./game/luck { Luck }
 import ./state { database }
+import ./world
 
 fn add_routes(edit router: http.Router<Text>) {
   accounts.add_routes(edit router)
   highway.add_routes(edit router)
+  loads.add_routes(edit router)
   rigs.add_routes(edit router)
   router.health("/healthz", () => true)
+  router.background(
+    () => jobs.when_due(database, s => s.games.times(it => it.next_tick), world.tick)
+  )
 }
 
 fn sign_in(request: http.SignInRequest) -> auth.SignIn<Text> {
   members.identify_caller(request, database.members())
 }
 
-// HOSTS lists the names that the server answers to, and DATA is the folder for its data.
+// HOSTS lists the names that the server answers to, DATA is the folder for its data, and PACE is
+// how many minutes of the game pass in a real one.
 fn main() {
   system.private_file_modes()  // so that this machine's other users can't read what it saves
   host = settings.host("HOST") else "127.0.0.1"
   port = settings.port("PORT") else 8080
+  pace = settings.int("PACE", 1, 1440) else 1
 
   http_config = http.Config { max_body: 65_536 }
 
   // Check the settings first, since opening the data may upgrade it, and that can't be undone.
   http_config.validate(host)
   with saved_state.Store = database.open() {
+    luck = Luck { seed: Random.below(1 << 62) }
+    database.change(rules.no_caller(), (state, tx) => {
+      tx.allow_when_full()
+      world.open(edit state, tx.now, luck, pace)
+    })
+
     cores.each(config.core_count(port), _ => {
       http.serve(
         host,

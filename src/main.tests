@@ -3,7 +3,9 @@ import json
 import tasks
 import server/access_test { Customer }
 import server/request_search
-import server/scenarios { Reply, TestClient, anonymous, as_user, day, kill, start, wait }
+import server/scenarios {
+  Reply, TestClient, anonymous, as_user, day, kill, move_clock, start, wait,
+}
 
 fn with_server(scenario: fn()) { scenarios.run(main, scenario) }
 
@@ -66,5 +68,27 @@ test "anyone can read the map" with scenarios {
     map = anonymous().get("/map")
     expect map.text_at("home") == "juniper" and map.int_at("places.size") == 22
     expect map.json_at("roads.0") == `{"between":["port_ansel","dots_diner"],"miles":40}`
+  })
+}
+
+test "the board keeps up with the clock, at any pace, and never goes back" with scenarios {
+  with_server(() => {
+    first = anonymous().get("/loads")
+    expect first.text_at("now") == "2027-03-01T09:00:00Z" and first.int_at("loads.size") > 20
+
+    move_clock(day)
+    wait(3s)
+    next_day = anonymous().get("/loads")
+    expect next_day.text_at("now") == "2027-03-02T09:00:00Z"
+    expect not next_day.contains("{first.int_at("loads.0.id")}")
+
+    kill()
+    start(["PACE=60"])
+    wait(10500ms)
+    expect anonymous().get("/loads").text_at("now") == "2027-03-02T09:10:00Z"
+
+    move_clock(-1h)
+    wait(10s)
+    expect anonymous().get("/loads").text_at("now") == "2027-03-02T09:10:00Z"
   })
 }
