@@ -26,7 +26,7 @@ fn create(caller: SignedIn<Text>, request: Request, new: NewRig) -> Response {
       fail error.conflict("You already run a rig.", code: "has_rig")
     }
 
-    state.rigs.insert(caller.id, Rig(new.name))
+    state.rigs.insert(caller.id, Rig(new.name, state.game().minute))
     Created(RigView { name: new.name }).respond()
   })
 }

@@ -1,7 +1,98 @@
-// A player's truck.
-import server/store
+// A player's truck, and how its driver follows the route. A rig takes a turn when its activity ends
+// or its orders change, and nothing happens to it in between.
+part driving, parking
 
-pub type Rig { pub readonly name: Text }
+import server/store
+import ./atlas { Place, Road }
+import ./clock { Minute }
+import ./delays
+import ./freight { Dollars }
+import ./hours { daily_rest }
+import ./logbook { Activity, Berth, Entry, Logbook }
+import ./lot { Lot }
+import ./luck { Luck }
+import ./records { Payment, Reason }
+import ./route { Step }
+
+pub type Rig {
+  pub readonly name: Text,
+  pub readonly log: Logbook,
+  pub readonly route: List<Step> = [],  // The first step is the one in progress.
+  pub readonly balance: Dollars = 0,
+  pub readonly miles: Int = 0,
+  unbilled_miles: Int = 0,
+}
+
 pub Rig is store.Row
 
-pub fn Rig.new(name: Str) -> Rig { Rig { name } }
+// What a rig is given for one turn, and what it leaves to be saved.
+pub data Turn {
+  now: Minute,
+  luck: Luck?,  // It's none in a forecast.
+  lot: Lot,     // the one at the rig's place
+  entries: List<Entry> = [],
+  payments: List<Payment> = [],
+}
+
+pub fn Rig.new(name: Str, now: Minute) -> Rig { Rig { name, log: Logbook(atlas.home, now) } }
+
+// Where the rig is, or where it's headed if it's moving.
+pub fn Rig.place(self) -> Place { @log.activity.place() }
+
+// Ends the present activity, whose time has come, and begins the next.
+pub fn Rig.take_turn(edit self, edit turn: Turn) {
+  require @log.until == turn.now
+
+  match @log.activity {
+    :driving(road, traffic) => if not @finish_road(edit turn, road, traffic) { return }
+    :towed(_) => @park(edit turn, :yard)
+    :waiting(_, _) | :loading(_, _) | :unloading(_, _) | :parked(_, _) => {}
+  }
+
+  @carry_on(edit turn)
+}
+
+pub fn Rig.set_route(edit self, edit turn: Turn, steps: [Step]) {
+  @route = steps
+  @reconsider(edit turn)
+}
+
+// A rig that's standing idle acts on new orders at once. Any other finishes what it's doing.
+fn Rig.reconsider(edit self, edit turn: Turn) {
+  match @log.activity {
+    :parked(_, _) | :waiting(_, _) => @carry_on(edit turn)
+    :driving(_, _) | :loading(_, _) | :unloading(_, _) | :towed(_) => {}
+  }
+}
+
+// Either the rig has begun something that takes time, or its route has a new first step.
+type Progress = busy | next_step
+
+fn Rig.carry_on(edit self, edit turn: Turn) {
+  while @route.first() is some(step) {
+    progress = match step {
+      :go(place) => if @head_for(edit turn, place) { @finish_step() } else { Progress.busy }
+    }
+
+    if progress is :busy { return }
+  }
+
+  @stand_down(edit turn)
+}
+
+fn Rig.finish_step(edit self) -> Progress {
+  @route.remove(0)
+  :next_step
+}
+
+// Every change of activity goes through here, so that a rig can't keep a space that it has left.
+fn Rig.begin(edit self, edit turn: Turn, activity: Activity, until: Minute?) {
+  if @log.activity is :parked(_, :lot) and activity != @log.activity { turn.lot.release_rig() }
+  if @log.begin(activity, turn.now, until) is some(entry) { turn.entries.push(entry) }
+  if activity is not :driving(_, _) { @buy_fuel(edit turn) }
+}
+
+fn Rig.add_payment(edit self, edit turn: Turn, reason: Reason, amount: Dollars) {
+  @balance += amount
+  turn.payments.push(Payment { at: turn.now, place: @place(), reason, amount })
+}

@@ -1,0 +1,58 @@
+// Driving, and what happens when the time for it runs out.
+part of rig
+
+const fuel_per_mile = 1
+const recovery_fee = 750
+const tow_per_mile = 5
+const wrecker_wait = 90
+
+// Returns true if the rig is at `goal` and ready for work. Otherwise it has begun what comes first.
+fn Rig.head_for(edit self, edit turn: Turn, goal: Place) -> Bool {
+  rest_needed = @log.hours_at(turn.now).rest_needed()
+  is_there = @place() == goal
+
+  // A recovered rig stays in the yard even if its dock is next door, or it would be stranded again.
+  if rest_needed > 0 and @log.activity is :parked(_, berth) and (berth is :yard or not is_there) {
+    @stay_parked(edit turn, turn.now + rest_needed)
+  } else if is_there {
+    return true
+  } else if rest_needed > 0 {
+    @recover(edit turn, @place(), 0)
+  } else {
+    road = atlas.next_road(@place(), goal)
+    traffic = delays.traffic_minutes(turn.luck, road, turn.now)
+    @begin(edit turn, :driving(road, traffic), turn.now + road.miles + traffic)
+  }
+
+  false
+}
+
+// How far a rig gets along a road in some minutes of driving.
+pub fn miles_covered(road: Road, traffic: Int, minutes: Int) -> Int {
+  road.miles * minutes / (road.miles + traffic)
+}
+
+// Returns whether the rig reached the road's end. If it didn't, it's towed to the nearer one.
+fn Rig.finish_road(edit self, edit turn: Turn, road: Road, traffic: Int) -> Bool {
+  behind = miles_covered(road, traffic, turn.now - @log.since)
+  ahead = road.miles - behind
+  @miles += behind
+  @unbilled_miles += behind
+  if ahead == 0 { return true }
+
+  @recover(edit turn, if behind < ahead { road.from } else { road.to }, min(behind, ahead))
+  false
+}
+
+fn Rig.recover(edit self, edit turn: Turn, yard: Place, miles: Int) {
+  @begin(edit turn, :towed(yard), turn.now + wrecker_wait + miles)
+  @add_payment(edit turn, :recovery(miles), -(recovery_fee + tow_per_mile * miles))
+}
+
+// Fuel is paid for at each stop, so that the earnings don't have a line for every road.
+fn Rig.buy_fuel(edit self, edit turn: Turn) {
+  miles = replace(edit @unbilled_miles, 0)
+  if miles > 0 {
+    @add_payment(edit turn, :fuel(miles), -fuel_per_mile * miles)
+  }
+}
