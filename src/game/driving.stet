@@ -47,6 +47,11 @@ fn Rig.finish_road(edit self, edit turn: Turn, road: Road, traffic: Int) -> Bool
 fn Rig.recover(edit self, edit turn: Turn, yard: Place, miles: Int) {
   @begin(edit turn, :towed(yard), turn.now + wrecker_wait + miles)
   @add_payment(edit turn, :recovery(miles), -(recovery_fee + tow_per_mile * miles))
+
+  // A driver who was on the way to bed takes that rest in the yard.
+  if @route.first() is some(:rest(rest)) {
+    @route[0] = :rest(Rest { ..rest, at: yard, fallbacks: [] })
+  }
 }
 
 // Fuel is paid for at each stop, so that the earnings don't have a line for every road.

@@ -3,6 +3,27 @@ part of rig
 
 const ramp_ticket = 250
 
+// After this long in a space or on a ramp, a rig goes on resting in the yard.
+const longest_stay = weekly_rest
+
+fn Rig.take_rest(edit self, edit turn: Turn, rest: Rest) -> Progress {
+  if not @head_for(edit turn, rest.at) { return :busy }
+
+  if @log.activity is not :parked(_, _) and not @try_lot(edit turn) {
+    if rest.fallbacks.first() is some(next) {
+      @route[0] = :rest(Rest { ..rest, at: next, fallbacks: rest.fallbacks[1..] })
+      return :next_step
+    }
+
+    @park_on_ramp(edit turn)
+  }
+
+  end = rest.end(began: turn.now - @log.hours_at(turn.now).rested)
+  if end <= turn.now { return @finish_step() }
+  @stay_parked(edit turn, end)
+  :busy
+}
+
 // At the end of the route, the driver still needs a place for the night. After that the rig waits
 // in the yard, so that players who are away don't fill the lots.
 fn Rig.stand_down(edit self, edit turn: Turn) {
@@ -23,6 +44,8 @@ fn Rig.try_lot(edit self, edit turn: Turn) -> Bool {
     return true
   }
 
+  last_space_went = turn.lot.last_taken else panic("a full lot has had an arrival")
+  @full_lots.push(FullLot { place: @place(), arrived: turn.now, last_space_went })
   false
 }
 
@@ -33,8 +56,17 @@ fn Rig.park_on_ramp(edit self, edit turn: Turn) {
 
 fn Rig.park(edit self, edit turn: Turn, berth: Berth) {
   @begin(edit turn, :parked(@place(), berth), none)
+  full_lots = replace(edit @full_lots, [])
+  if not full_lots.is_empty() {
+    turn.nights.push(Night { full_lots, parked: turn.now, place: @place(), berth })
+  }
 }
 
 fn Rig.stay_parked(edit self, edit turn: Turn, until: Minute) {
-  @begin(edit turn, @log.activity, until)
+  must_leave = @log.since + longest_stay
+  if @log.activity is :parked(_, :yard) or turn.now >= must_leave {
+    @begin(edit turn, :parked(@place(), :yard), until)
+  } else {
+    @begin(edit turn, @log.activity, min(until, must_leave))
+  }
 }

@@ -2,8 +2,15 @@
 import ./atlas { Place }
 import ./clock { Minute }
 import ./freight { Dollars }
+import ./logbook { Berth }
 
 pub type Reason = fuel(miles: Int) | ticket | recovery(towed_miles: Int)
 
 // A charge has a negative amount.
 pub data Payment { at: Minute, place: Place, reason: Reason, amount: Dollars }
+
+pub data FullLot { place: Place, arrived: Minute, last_space_went: Minute }
+
+// A search for a space in which at least one lot was full, and where it ended. If that's the yard,
+// the rig ran out of time on the way.
+pub data Night { full_lots: List<FullLot>, parked: Minute, place: Place, berth: Berth }

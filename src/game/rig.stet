@@ -7,12 +7,12 @@ import ./atlas { Place, Road }
 import ./clock { Minute }
 import ./delays
 import ./freight { Dollars }
-import ./hours { daily_rest }
+import ./hours { daily_rest, weekly_rest }
 import ./logbook { Activity, Berth, Entry, Logbook }
 import ./lot { Lot }
 import ./luck { Luck }
-import ./records { Payment, Reason }
-import ./route { Step }
+import ./records { FullLot, Night, Payment, Reason }
+import ./route { Rest, Step }
 
 pub type Rig {
   pub readonly name: Text,
@@ -21,6 +21,7 @@ pub type Rig {
   pub readonly balance: Dollars = 0,
   pub readonly miles: Int = 0,
   unbilled_miles: Int = 0,
+  full_lots: List<FullLot> = [],  // since it last parked
 }
 
 pub Rig is store.Row
@@ -32,6 +33,7 @@ pub data Turn {
   lot: Lot,     // the one at the rig's place
   entries: List<Entry> = [],
   payments: List<Payment> = [],
+  nights: List<Night> = [],
 }
 
 pub fn Rig.new(name: Str, now: Minute) -> Rig { Rig { name, log: Logbook(atlas.home, now) } }
@@ -72,6 +74,7 @@ fn Rig.carry_on(edit self, edit turn: Turn) {
   while @route.first() is some(step) {
     progress = match step {
       :go(place) => if @head_for(edit turn, place) { @finish_step() } else { Progress.busy }
+      :rest(rest) => @take_rest(edit turn, rest)
     }
 
     if progress is :busy { return }

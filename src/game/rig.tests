@@ -76,3 +76,61 @@ test "new orders wait for the end of the road" {
   trip.follow([:go(:juniper)])
   expect trip.rig.miles == 180 and trip.rig.place() == :juniper
 }
+
+const bedtime = Step.rest(Rest { at: :marrow_city, fallbacks: [:big_als, :twin_silos] })
+
+test "a rig sleeps at its preferred lot if it can, and there's no story to tell" {
+  var trip = Trip {}
+  trip.follow([bedtime])
+  expect trip.stays() == [(:marrow_city, :lot, 600)] and trip.turn.nights.is_empty()
+}
+
+test "it tries the fallbacks in order, and keeps an account of the night" {
+  var trip = Trip { full: [:marrow_city, :big_als] }
+  trip.follow([bedtime])
+  [night] = trip.turn.nights else panic("there was one night")
+  expect night.full_lots.map(it => (it.place, it.arrived)) == [(:marrow_city, 125), (:big_als, 165)]
+  expect (night.place, night.berth, night.parked) == (:twin_silos, :lot, 240)
+  expect trip.payments() == [(:fuel(240), -240)]
+}
+
+test "when every lot is full, it sleeps on the last one's ramp" {
+  var trip = Trip { full: Place.all }
+  trip.follow([bedtime])
+  expect trip.stays() == [(:twin_silos, :ramp, 600)] and trip.rig.balance == -490
+  expect trip.turn.nights[0].full_lots.size == 3
+}
+
+test "a fallback that's out of reach ends in a recovery, and one night in the yard" {
+  var trip = Trip { full: [:cinder_bay] }
+  trip.follow([:rest(Rest { at: :cinder_bay, fallbacks: [:port_ansel] })])
+  expect trip.turn.nights.map(it => it.berth) == [:yard]
+  expect trip.turn.payments.count(it => it.reason is :recovery(_)) == 1
+  expect trip.rig.place() == trip.turn.nights[0].place
+}
+
+test "sending the same route again costs no sleep, no space and no second ticket" {
+  full: List<Place> = if each(false, true) { Place.all } else { [] }
+  var left_alone = Trip { full }, nagged = Trip { full }
+  left_alone.follow([bedtime, :go(:juniper)])
+  nagged.order([bedtime, :go(:juniper)])
+  for now in 0..2000 by 37 {
+    nagged.run_until(now)
+    nagged.order(nagged.rig.route)
+  }
+
+  expect nagged.turn.entries == left_alone.turn.entries
+  expect nagged.payments() == left_alone.payments()
+}
+
+test "a rest can last until a set time, but holds a space for only 34 hours" {
+  var trip = Trip {}
+  trip.follow([:rest(Rest { at: :twin_silos, until: clock.stamp(3000) }), :go(:juniper)])
+  expect trip.stays()[..2] == [(:twin_silos, :lot, 2040), (:twin_silos, :yard, 870)]
+}
+
+test "a parked driver whose shift has run out sleeps on, and isn't towed" {
+  var trip = Trip {}
+  trip.follow([:rest(Rest { at: :cinder_bay, hours: 9 }), :go(:heron_marsh)])
+  expect trip.stays() == [(:cinder_bay, :lot, 600), (:heron_marsh, :lot, 600)]
+}
