@@ -1,10 +1,15 @@
 // What a player comes back to, apart from the logbook.
 import ./atlas { Place }
 import ./clock { Minute }
-import ./freight { Dollars }
+import ./freight { Dollars, Load, LoadId }
 import ./logbook { Berth }
 
-pub type Reason = fuel(miles: Int) | ticket | recovery(towed_miles: Int)
+pub type Reason =
+  | delivery(load: Load, arrived: Minute)
+  | forfeit(LoadId)
+  | fuel(miles: Int)
+  | ticket
+  | recovery(towed_miles: Int)
 
 // A charge has a negative amount.
 pub data Payment { at: Minute, place: Place, reason: Reason, amount: Dollars }

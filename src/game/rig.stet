@@ -1,12 +1,12 @@
 // A player's truck, and how its driver follows the route. A rig takes a turn when its activity ends
 // or its orders change, and nothing happens to it in between.
-part driving, parking
+part driving, hauling, parking
 
 import server/store
 import ./atlas { Place, Road }
 import ./clock { Minute }
 import ./delays
-import ./freight { Dollars }
+import ./freight { Dollars, Load, LoadId, Window }
 import ./hours { daily_rest, weekly_rest }
 import ./logbook { Activity, Berth, Entry, Logbook }
 import ./lot { Lot }
@@ -17,8 +17,11 @@ import ./route { Rest, Step }
 pub type Rig {
   pub readonly name: Text,
   pub readonly log: Logbook,
-  pub readonly route: List<Step> = [],  // The first step is the one in progress.
+  pub readonly route: List<Step> = [],   // The first step is the one in progress.
+  pub readonly booked: List<Load> = [],  // not yet picked up
+  pub readonly trailer: Load? = none,
   pub readonly balance: Dollars = 0,
+  pub readonly deliveries: Int = 0,
   pub readonly miles: Int = 0,
   unbilled_miles: Int = 0,
   full_lots: List<FullLot> = [],  // since it last parked
@@ -48,13 +51,16 @@ pub fn Rig.take_turn(edit self, edit turn: Turn) {
   match @log.activity {
     :driving(road, traffic) => if not @finish_road(edit turn, road, traffic) { return }
     :towed(_) => @park(edit turn, :yard)
-    :waiting(_, _) | :loading(_, _) | :unloading(_, _) | :parked(_, _) => {}
+    :unloading(_, _) => @finish_unloading(edit turn)
+    :waiting(_, _) | :loading(_, _) | :parked(_, _) => {}
   }
 
   @carry_on(edit turn)
 }
 
 pub fn Rig.set_route(edit self, edit turn: Turn, steps: [Step]) {
+  in_trailer = if @log.activity is :unloading(_, _) { none } else { @trailer?.id }
+  route.validate(steps, @booked.map(load => load.id), in_trailer, turn.now)
   @route = steps
   @reconsider(edit turn)
 }
@@ -74,6 +80,8 @@ fn Rig.carry_on(edit self, edit turn: Turn) {
   while @route.first() is some(step) {
     progress = match step {
       :go(place) => if @head_for(edit turn, place) { @finish_step() } else { Progress.busy }
+      :pick_up(id) => @pick_up(edit turn, id)
+      :deliver(_) => @deliver(edit turn)
       :rest(rest) => @take_rest(edit turn, rest)
     }
 

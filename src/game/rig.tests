@@ -134,3 +134,56 @@ test "a parked driver whose shift has run out sleeps on, and isn't towed" {
   trip.follow([:rest(Rest { at: :cinder_bay, hours: 9 }), :go(:heron_marsh)])
   expect trip.stays() == [(:cinder_bay, :lot, 600), (:heron_marsh, :lot, 600)]
 }
+
+// The rig has booked load 7, from Marrow City, which is 125 minutes away, to Cinder Bay.
+fn trip_with_load(opens: Minute = 0, closes: Minute = 5000, due: Minute = 5000) -> Trip {
+  var trip = Trip {}
+  pickup = Window { place: :marrow_city, opens, closes }
+  delivery = Window { place: :cinder_bay, opens: 0, closes: due }
+  expect trip.rig.book(Load { id: 7, cargo: "lumber", pickup, delivery, pay: 1000 })
+  trip
+}
+
+const haul: List<Step> = [:pick_up(7), :deliver(7)]
+
+test "a load pays in full if the rig reaches each dock in its window's last minute" {
+  var trip = trip_with_load(closes: 125, due: 452)
+  trip.follow(haul)
+  expect trip.rig.balance == 1000 - 370 and trip.rig.deliveries == 1
+  expect trip.rig.trailer is none and trip.rig.booked.is_empty()
+}
+
+test "a late delivery pays less" {
+  var trip = trip_with_load(due: 451)
+  trip.follow(haul)
+  expect trip.rig.balance == 900 - 370
+}
+
+test "a missed pickup forfeits the load, and the rest of the route goes on" {
+  var trip = trip_with_load(closes: 124)
+  trip.follow(haul + [:go(:big_als)])
+  expect trip.payments() == [(:forfeit(7), -150), (:fuel(165), -165)]
+  expect trip.rig.booked.is_empty()
+}
+
+test "waiting at a dock is work, and can use up the shift" {
+  var trip = trip_with_load(opens: 800)
+  trip.follow(haul)
+  expect trip.turn.entries.has(Entry { from: 125, to: 800, activity: :waiting(:marrow_city, 7) })
+  expect trip.payments().has((:recovery(0), -750)) and trip.rig.balance == 1000 - 370 - 750
+}
+
+test "a rig that's parked in town stays there until its dock opens" {
+  var trip = trip_with_load(opens: 800)
+  trip.follow([:rest(Rest { at: :marrow_city }), :pick_up(7), :deliver(7)])
+  expect trip.stays()[0] == (:marrow_city, :lot, 675) and trip.rig.balance == 1000 - 370
+}
+
+test "a load that's being unloaded can't be delivered again" {
+  var trip = trip_with_load()
+  trip.order(haul)
+  trip.run_until(460)
+  expect trip.order([:deliver(7)]) fails route.BadStep { step: 1, fault: :not_in_trailer }
+  trip.follow([])
+  expect trip.rig.balance == 1000 - 370
+}

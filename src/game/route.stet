@@ -2,10 +2,13 @@
 import time { Timestamp }
 import ./atlas { Place }
 import ./clock { Minute, hour }
+import ./freight { LoadId }
 
-pub type Step = go(Place) | rest(Rest)
+pub type Step = go(Place) | pick_up(LoadId) | deliver(LoadId) | rest(Rest)
 
-pub type RestHours = Int where 1 <= it <= 365 * 24
+const longest_rest_hours = 365 * 24
+
+pub type RestHours = Int where 1 <= it <= longest_rest_hours
 
 // The driver tries the lot `at`, and then each fallback in order.
 pub data Rest {
@@ -23,4 +26,36 @@ pub fn Rest.end(self, began: Minute) -> Minute {
   } else {
     rested
   }
+}
+
+pub type Fault = not_booked | trailer_full | not_in_trailer | repeated_lot | too_far_off
+
+// `step` counts from 1.
+pub data BadStep { step: Int, fault: Fault }
+
+// Fails unless a rig with these loads could take the steps in order. It doesn't look at windows or
+// hours, since a player is free to gamble on those.
+pub fn validate(steps: [Step], booked: [LoadId], in_trailer: LoadId?, now: Minute) {
+  var waiting = Set.of(booked), trailer = in_trailer
+  for index, step in steps {
+    fault: Fault? = match step {
+      :pick_up(id) if not waiting.has(id) => :not_booked
+      :pick_up(_) if trailer is not none => :trailer_full
+      :deliver(id) if trailer != id => :not_in_trailer
+      :rest(rest) => rest.fault(now)
+      :go(_) | :pick_up(_) | :deliver(_) => none
+    }
+
+    if fault is some(found) { fail BadStep { step: index + 1, fault: found } }
+    if step is :deliver(_) { trailer = none }
+    if step is :pick_up(id) {
+      waiting.swap_remove(id)
+      trailer = id
+    }
+  }
+}
+
+fn Rest.fault(self, now: Minute) -> Fault? {
+  if @fallbacks.has(@at) or Set.of(@fallbacks).size < @fallbacks.size { return :repeated_lot }
+  if @end(now) > now + longest_rest_hours * hour { :too_far_off } else { none }
 }

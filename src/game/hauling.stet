@@ -1,0 +1,71 @@
+// Booking loads, and working the docks.
+part of rig
+
+pub const most_bookings = 3
+const forfeit_fee = 150
+
+// Returns false if the rig already has as many loads waiting as it may.
+pub fn Rig.book(edit self, load: Load) -> Bool {
+  if @booked.size >= most_bookings { return false }
+  @booked.push(load)
+  true
+}
+
+fn Rig.pick_up(edit self, edit turn: Turn, id: LoadId) -> Progress {
+  load =
+    copy @booked.first_where(it => it.id == id) else panic("a route picks up only booked loads")
+  if turn.now > load.pickup.closes {
+    @forfeit(edit turn, id)
+    return :next_step
+  }
+
+  if @reach_dock(edit turn, load.pickup, id) {
+    @booked.retain(it => it.id != id)
+    @work_dock(edit turn, :loading(@place(), id))
+    @trailer = load
+  }
+
+  :busy
+}
+
+fn Rig.deliver(edit self, edit turn: Turn) -> Progress {
+  load = copy @trailer else panic("a route delivers only what's in the trailer")
+  if @reach_dock(edit turn, load.delivery, load.id) {
+    @work_dock(edit turn, :unloading(@place(), load.id))
+  }
+
+  :busy
+}
+
+// Returns true if the rig is at the dock and it's open. Otherwise it has begun what comes first.
+fn Rig.reach_dock(edit self, edit turn: Turn, window: Window, id: LoadId) -> Bool {
+  if not @head_for(edit turn, window.place) { return false }
+  if turn.now >= window.opens { return true }
+
+  if @log.activity is :parked(_, _) {
+    @stay_parked(edit turn, window.opens)
+  } else {
+    @begin(edit turn, :waiting(window.place, id), window.opens)
+  }
+
+  false
+}
+
+// Dock work can't be called off, so its step leaves the route as it starts.
+fn Rig.work_dock(edit self, edit turn: Turn, work: Activity) {
+  @route.remove(0)
+  @begin(edit turn, work, turn.now + delays.dock_minutes(turn.luck, @place(), turn.now))
+}
+
+fn Rig.finish_unloading(edit self, edit turn: Turn) {
+  load = @trailer.take() else panic("a rig that's unloading has a load")
+  arrived = @log.since
+  @deliveries += 1
+  @add_payment(edit turn, :delivery(load, arrived), load.pay_on_arrival(arrived))
+}
+
+fn Rig.forfeit(edit self, edit turn: Turn, id: LoadId) {
+  @booked.retain(it => it.id != id)
+  @route.retain(step => step != :pick_up(id) and step != :deliver(id))
+  @add_payment(edit turn, :forfeit(id), -forfeit_fee)
+}
