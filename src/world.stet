@@ -1,8 +1,17 @@
-// Runs the stored game as time passes.
+// Runs the stored game as time passes. All the rigs take their turns in one order of game time, so
+// it comes out the same whether it's played minute by minute or caught up after an outage.
+import error
 import server/saved_state { Tx }
-import ./game/clock { GameClock, Pace }
+import ./game/atlas { Place }
+import ./game/clock { GameClock, Minute, Pace }
+import ./game/crowd
+import ./game/lot { Lot }
 import ./game/luck { Luck }
-import ./state { Game, State }
+import ./game/rig { Rig, Turn }
+import ./state { Game, History, State }
+
+// Other writers wait for a change, so long work is split into changes of about this many rows.
+const batch_size = 500
 
 // Starts the game if this is the server's first run, and sets its pace.
 pub fn open(edit state: State, now: Moment, luck: Luck, pace: Pace) {
@@ -17,10 +26,80 @@ pub fn open(edit state: State, now: Moment, luck: Luck, pace: Pace) {
 
 // The background job's step.
 pub fn tick(edit state: State, edit tx: Tx, _key: Int) {
-  var game = state.game()
+  is_current = advance(edit state, tx.now, batch_size)
+  game = state.game()
+  next_tick = if is_current { game.clock.start_of(game.minute + 1) } else { game.next_tick + 1ms }
+  state.set_game(Game { ..game, next_tick })
+}
+
+// A player's change begins with this, so that it can't take effect in the game's past.
+pub fn catch_up(edit state: State, now: Moment) {
+  if not advance(edit state, now, batch_size) { fail error.new(503, code: "catching_up") }
+}
+
+// Plays the game up to `now`, and returns false if that needs more than `most_turns`.
+fn advance(edit state: State, now: Moment, most_turns: Int) -> Bool {
+  game = state.game()
 
   // If the machine's clock is set back, the game waits for it.
-  game.minute = max(game.minute, game.clock.minute_at(tx.now))
-  game.next_tick = game.clock.start_of(game.minute + 1)
-  state.set_game(game)
+  goal = max(game.minute, game.clock.minute_at(now))
+  for _ in 0..most_turns {
+    due = state.rigs.all_by(it => it.next_turn).through(goal).limit(1).to_list()
+    [(owner, next)] = due else {
+      state.set_game(Game { ..game, minute: goal })
+      return true
+    }
+
+    minute = next.log.until else panic("a rig with a turn to take has a time for it")
+    state.set_game(Game { ..game, minute })
+    change_rig(edit state, owner, (rig, turn) => rig.take_turn(edit turn))
+  }
+
+  false
+}
+
+// Gives a rig a turn at the game's present minute, and saves all that comes of it.
+pub fn change_rig<E>(edit state: State, owner: Str, act: fn(edit Rig, edit Turn) fails E) {
+  var rig = state.rigs.get(owner) else panic("the caller has found the rig")
+  (game, place) = (state.game(), rig.place())
+  var turn = Turn { now: game.minute, luck: game.luck, lot: lot_now(state, place) }
+  act(edit rig, edit turn)
+
+  state.rigs.put(owner, rig)
+  state.lots.put(place.name, turn.lot)
+  append(edit state.entries, owner, turn.entries)
+  append(edit state.payments, owner, turn.payments)
+  append(edit state.nights, owner, turn.nights)
+}
+
+fn append<Row: Copy + Owned>(edit history: History<Row>, owner: Str, rows: [Row]) {
+  for row in rows { history.insert((owner, history.count_under(owner)), row) }
+}
+
+// A stored lot is as the last rig left it, so this adds the passing trucks since then.
+pub fn lot_now(state: State, place: Place) -> Lot {
+  game = state.game()
+  var lot = state.lots.get(place.name) else Lot(place.spaces)
+  crowd.catch_up(edit lot, game.luck, place, game.minute)
+  lot
+}
+
+// Deletes the rig of a player who has left, and a batch of their history. Returns whether there may
+// be more.
+pub fn remove_player(edit state: State, owner: Str) -> Bool {
+  // A new table won't compile until it's listed here.
+  State { games: _, rigs: _, lots: _, entries: _, payments: _, nights: _ } = state
+
+  if state.rigs.get(owner) is some(rig) {
+    if rig.log.activity is :parked(place, :lot) {
+      _ = state.lots.update(place.name, lot => lot.release_rig())
+    }
+
+    state.rigs.remove(owner)
+  }
+
+  removed = state.entries.remove_range(:under(owner), batch_size).size
+    + state.payments.remove_range(:under(owner), batch_size).size
+    + state.nights.remove_range(:under(owner), batch_size).size
+  removed > 0
 }

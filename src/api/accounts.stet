@@ -3,7 +3,8 @@ import server/account
 import server/http { Anyone, NoLimit, Request, Response, SignedIn }
 import server/members
 import server/verbs { Verbs }
-import ../state { database, State }
+import ../state { database }
+import ../world
 
 pub fn add_routes(edit router: http.Router<Text>) {
   router.write("POST /logout", log_out)
@@ -15,7 +16,13 @@ pub fn add_routes(edit router: http.Router<Text>) {
     group.write("DELETE /me", leave)
   })
 
-  members.on_removed(edit router, database, State.remove_member)
+  database.background(edit router, operator => {
+    members.clean_up_removed(
+      operator,
+      database,
+      (state, _, owner) => world.remove_player(edit state, owner),
+    )
+  })
 }
 
 // server/members limits these two itself. Give any other route that lets anyone write a rate limit

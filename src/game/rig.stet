@@ -44,6 +44,12 @@ pub fn Rig.new(name: Str, now: Minute) -> Rig { Rig { name, log: Logbook(atlas.h
 // Where the rig is, or where it's headed if it's moving.
 pub fn Rig.place(self) -> Place { @log.activity.place() }
 
+// Rigs take their turns in this order. Within a minute, parked rigs go first, so a space that's
+// left then is free for that minute's arrivals. Among those, whoever set out first is ahead.
+pub fn Rig.next_turn(self) -> (Minute, Int, Minute)? {
+  (try @log.until, if @log.activity is :parked(_, _) { 0 } else { 1 }, @log.since)
+}
+
 // Ends the present activity, whose time has come, and begins the next.
 pub fn Rig.take_turn(edit self, edit turn: Turn) {
   require @log.until == turn.now

@@ -1,0 +1,26 @@
+// Helpers for tests that play a game on a plain State, which starts at minute 0.
+import ./game/clock { Minute }
+import ./game/luck { Luck }
+import ./game/rig { Rig }
+import ./game/route { Step }
+import ./state { State }
+import ./world
+
+pub fn new_game(owners: [Str], seed: Int = 1) -> State {
+  var state = State {}
+  world.open(edit state, Moment.epoch(), Luck { seed }, 1)
+  for owner in owners { state.rigs.insert(owner, Rig(owner, 0)) }
+  state
+}
+
+pub fn real_time(minute: Minute) -> Moment { Moment.from_seconds(minute * 60) }
+
+pub fn play_until(edit state: State, minute: Minute) {
+  world.catch_up(edit state, real_time(minute))
+}
+
+pub fn order(edit state: State, owner: Str, steps: [Step]) {
+  world.change_rig(edit state, owner, (rig, turn) => rig.set_route(edit turn, steps))
+}
+
+pub fn rig_of(state: State, owner: Str) -> Rig { state.rigs.get(owner) else panic("no such rig") }

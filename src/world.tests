@@ -1,0 +1,72 @@
+import ./fixtures { new_game, order, play_until, real_time, rig_of }
+import ./game/logbook { Berth }
+import ./game/route { Rest, Step }
+
+const owners: [Str] = ["a", "b", "c", "d", "e"]
+
+// Marrow City has three spaces, and no passing trucks in the early afternoon.
+const sleep_in_town: List<Step> = [:rest(Rest { at: :marrow_city })]
+
+fn berths(state: State) -> List<Berth> {
+  state.rigs.all().values().map(rig => {
+    :parked(_, berth) = rig.log.activity else panic("the rig is still moving")
+    berth
+  })
+}
+
+test "the first three to arrive get the three spaces, though they all arrive in one change" {
+  var state = new_game(owners)
+  for delay, owner in ["e", "b", "d", "a", "c"] {
+    play_until(edit state, 600 + delay)
+    order(edit state, owner, sleep_in_town)
+  }
+
+  play_until(edit state, 900)
+  expect berths(state) == [:ramp, :lot, :ramp, :lot, :lot]
+}
+
+test "rigs that arrive in the same minute don't share the last space" {
+  var state = new_game(owners)
+  play_until(edit state, 600)
+  for owner in owners { order(edit state, owner, sleep_in_town) }
+  play_until(edit state, 900)
+  expect berths(state) == [:lot, :lot, :lot, :ramp, :ramp]
+}
+
+test "a space that's left in the minute of an arrival goes to it, but not one left a minute later" {
+  var state = new_game(owners[..4])
+  play_until(edit state, 540)
+  for owner in owners[1..4] { order(edit state, owner, sleep_in_town) }
+  play_until(edit state, 780)
+  order(edit state, "a", sleep_in_town)
+
+  var preview = copy state
+  play_until(edit preview, 1100)
+  arrival = rig_of(preview, "a").log.since
+
+  late = each(0, 1)
+  nap = Rest { at: :marrow_city, hours: 1, until: clock.stamp(arrival + late) }
+  order(edit state, "d", [:rest(nap), :go(:juniper)])
+  play_until(edit state, 1100)
+  expect rig_of(state, "a").log.activity
+    == :parked(:marrow_city, if late == 0 { :lot } else { :ramp })
+}
+
+test "a player's change is refused while the game is far behind" {
+  var state = new_game(owners)
+  laps = List.filled_by(100, lap => Step.go(if lap % 2 == 0 { :port_ansel } else { :cinder_bay }))
+  order(edit state, "a", laps)
+  expect play_until(edit state, 1_000_000) fails error.Error { status: 503, .. }
+}
+
+test "a player who leaves gives up their space and their records, and nobody else's" {
+  var state = new_game(["a", "b"])
+  play_until(edit state, 600)
+  for owner in ["a", "b"] { order(edit state, owner, sleep_in_town) }
+  play_until(edit state, 900)
+  while remove_player(edit state, "a") {}
+
+  expect state.rigs.all().keys() == ["b"] and lot_now(state, :marrow_city).rigs == 1
+  expect state.entries.size() == 3 and state.entries.count_under("b") == 3
+  expect state.payments.all().keys() == [("b", 0)]
+}
