@@ -1,6 +1,7 @@
 // The stored data, and the rules that every change to it has to pass.
 import server/saved_state { Tx }
 import server/store
+import ./game/atlas { Place }
 import ./game/clock { GameClock, Minute }
 import ./game/logbook { Entry }
 import ./game/lot { Lot }
@@ -58,9 +59,81 @@ pub State is saved_state.Stored {
 
   fn rules(before: State, after: State, edit tx: Tx) {
     // A new table won't compile until it's listed here. Give it a rule, or write `name: _`.
-    State { games, rigs: _, lots: _, entries: _, payments: _, nights: _ } = after
+    State { games, rigs, lots, entries, payments, nights } = after
 
     goes_forward = games.all_old_rows(before.games, was => after.game().minute >= was.minute)
     tx.guard_rule("game time never goes back", goes_forward)
+
+    in_order = lots.all_new_values(
+      before.lots,
+      lot => lot.now,
+      now => { rigs.all_by(it => it.next_turn).before(now).count() == 0 },
+    )
+    tx.guard_rule("no lot gets ahead of a rig that might arrive earlier", in_order)
+
+    spaces_add_up = Place.all.all(place => {
+      (lots.get(place.name)?.rigs else 0) == rigs.count_by(it => it.space, place.name)
+    })
+
+    tx.guard_rule("each rig in a lot has a space of its own", spaces_add_up)
+
+    history_is_kept = is_kept(before.entries, entries, after)
+      and is_kept(before.payments, payments, after)
+      and is_kept(before.nights, nights, after)
+    tx.guard_rule("a rig's history is only added to", history_is_kept)
+
+    logs_are_whole = rigs.all_changes(
+      before.rigs,
+      (owner, _, _) => log_is_whole(before, after, owner),
+    )
+      and entries.all_changes(
+        before.entries,
+        ((owner, _), _, _) => log_is_whole(before, after, owner),
+      )
+    tx.guard_rule("a logbook has each minute once", logs_are_whole)
+
+    money_adds_up = rigs.all_changes(
+      before.rigs,
+      (owner, _, _) => balance_adds_up(before, after, owner),
+    )
+      and payments.all_changes(
+        before.payments,
+        ((owner, _), _, _) => balance_adds_up(before, after, owner),
+      )
+    tx.guard_rule("a balance is the sum of its payments", money_adds_up)
   }
+}
+
+fn is_kept<Row: Copy + Owned + Equal>(
+  was: History<Row>,
+  history: History<Row>,
+  after: State,
+) -> Bool {
+  history.all_changes(was, ((owner, _), old_row, _) => old_row is none or not after.rigs.has(owner))
+}
+
+// Whether the new entries lead, end to end, from the line that was open to the one that is now.
+fn log_is_whole(before: State, after: State, owner: Str) -> Bool {
+  end = after.rigs.read(owner, rig => rig.log.since) else return true
+  var reached = before.rigs.read(owner, rig => rig.log.since) else end
+  for entry in added_rows(before.entries, after.entries, owner) {
+    if entry.from != reached or entry.to <= entry.from { return false }
+    reached = entry.to
+  }
+
+  reached == end
+}
+
+fn balance_adds_up(before: State, after: State, owner: Str) -> Bool {
+  balance = after.rigs.read(owner, rig => rig.balance) else return true
+  old_balance = before.rigs.read(owner, rig => rig.balance) else 0
+  balance == old_balance + added_rows(before.payments, after.payments, owner).sum(it => it.amount)
+}
+
+fn added_rows<Row: Copy + Owned>(
+  was: History<Row>,
+  history: History<Row>,
+  owner: Str,
+) -> List<Row> {
+  history.all().under(owner).from((owner, was.count_under(owner))).values()
 }

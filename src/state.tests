@@ -1,0 +1,63 @@
+// These tests break each rule in `State.rules` on purpose. The game never does, so nothing else
+// would notice if a rule were weakened or removed.
+import ./fixtures { new_game, order, play_until, rig_of }
+
+// Makes an edit to a game in which Ann's rig is ten minutes into a drive.
+fn rule_broken_by(make_edit: fn(edit State)) -> Text? {
+  var before = new_game(["ann"])
+  play_until(edit before, 600)
+  order(edit before, "ann", [:go(:twin_silos)])
+  play_until(edit before, 610)
+
+  var after = copy before, tx = saved_state.fake_tx("", Moment.epoch())
+  make_edit(edit after)
+  saved_state.run_rules(before, after, edit tx)
+  tx.broken_rule.map(broken => "{broken.text()}")
+}
+
+fn finish_drive(edit state: State) {
+  play_until(edit state, 900) catch _ { panic("it's one turn") }
+}
+
+expect rule_broken_by(finish_drive) is none
+
+test "game time never goes back" {
+  broken = rule_broken_by(state => state.set_game(Game { ..state.game(), minute: 609 }))
+  expect broken == "game time never goes back"
+}
+
+test "a lot can't serve a later arrival first, or lose count of its rigs" {
+  var lot = Lot(7)
+  _ = lot.admit(:rig)
+  expect rule_broken_by(state => state.lots.put("twin_silos", lot))
+    == "each rig in a lot has a space of its own"
+
+  lot.release_rig()
+  lot.pass_time(900)
+  expect rule_broken_by(state => state.lots.put("twin_silos", lot))
+    == "no lot gets ahead of a rig that might arrive earlier"
+}
+
+test "a logbook's line can't be erased, skipped or written twice" {
+  expect rule_broken_by(state => state.entries.remove(("ann", 0)))
+    == "a rig's history is only added to"
+
+  skipped = rule_broken_by(state => {
+    finish_drive(edit state)
+    state.entries.remove(("ann", 1))
+  })
+
+  repeated = rule_broken_by(state => state.entries.put(("ann", 1), state.entries.all().values()[0]))
+  expect skipped == "a logbook has each minute once" and repeated == skipped
+}
+
+test "money doesn't move without a payment, nor a payment without money" {
+  unrecorded = rule_broken_by(state => {
+    finish_drive(edit state)
+    state.payments.clear()
+  })
+
+  ticket = Payment { at: 610, place: :juniper, reason: :ticket, amount: -250 }
+  unpaid = rule_broken_by(state => state.payments.put(("ann", 0), ticket))
+  expect unrecorded == "a balance is the sum of its payments" and unpaid == unrecorded
+}
