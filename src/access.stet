@@ -5,6 +5,14 @@ import server/http { SignedIn }
 import ./game/rig { Rig }
 import ./state { State }
 
-pub fn own_rig(state: State, caller: SignedIn<Text>) -> Rig {
-  state.rigs.get(caller.id) else fail error.new(404, "You have no rig yet.", code: "no_rig")
+// The key of the caller's rig, and of its history.
+pub fn rig_owner(state: State, caller: SignedIn<Text>) -> Text {
+  if not state.rigs.has(caller.id) { fail no_rig() }
+  caller.id
 }
+
+pub fn own_rig(state: State, caller: SignedIn<Text>) -> Rig {
+  state.rigs.get(caller.id) else fail no_rig()
+}
+
+fn no_rig() -> error.Error { error.new(404, "You have no rig yet.", code: "no_rig") }

@@ -20,7 +20,7 @@ pub fn play_until(edit state: State, minute: Minute) {
 }
 
 pub fn order(edit state: State, owner: Str, steps: [Step]) {
-  world.change_rig(edit state, owner, (rig, turn) => rig.set_route(edit turn, steps))
+  world.set_route(edit state, owner, steps)
 }
 
 pub fn rig_of(state: State, owner: Str) -> Rig { state.rigs.get(owner) else panic("no such rig") }

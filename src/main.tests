@@ -18,6 +18,8 @@ fn log_in(name: Str) -> TestClient {
     .with_login(anonymous().post("/login", "name={name}&password={name}+password", :form))
 }
 
+const night_in_town = `{"route":[{"rest":{"at":"marrow_city","fallbacks":["twin_silos"]}}]}`
+
 fn add_rig(player: TestClient, name: Str) -> Reply {
   player.post("/rig", json.object().put("name", name).finish())
 }
@@ -42,6 +44,7 @@ test "a player runs one rig, which survives a crash" with scenarios {
 fn set_up_customer(name: Str) -> Customer {
   (owner, spare) = (sign_up(name), log_in(name))
   expect add_rig(owner, "{name} express").status() == 201
+  expect owner.put("/rig/route", night_in_town).status() == 200
   Customer { people: [owner], leavers: [(spare, spare.new_request("POST", "/logout", ""))] }
 }
 
@@ -90,5 +93,43 @@ test "the board keeps up with the clock, at any pace, and never goes back" with 
     move_clock(-1h)
     wait(10s)
     expect anonymous().get("/loads").text_at("now") == "2027-03-02T09:10:00Z"
+  })
+}
+
+test "a rig follows its route while its owner is away" with scenarios {
+  with_server(() => {
+    ann = sign_up("ann")
+    expect ann.put("/rig/route", night_in_town).status() == 404
+    expect add_rig(ann, "Mule").int_at("minutes_left.to_drive") == 660
+    expect ann.put("/rig/route", night_in_town).text_at("doing.duty") == "driving"
+
+    wait(5h, jumps: 10)
+    rig = ann.get("/rig")
+    expect rig.text_at("doing.remark") == "Parked in the lot at Marrow City."
+    expect rig.int_at("balance") == -125
+
+    // The route that's shown can be sent back as it is.
+    expect ann.put("/rig/route", `{"route":` + rig.json_at("route") + "}").body == rig.body
+  })
+}
+
+test "a bad route is refused, and the old one stands" with scenarios {
+  with_server(() => {
+    ann = sign_up("ann")
+    _ = add_rig(ann, "Mule")
+    before = ann.put("/rig/route", night_in_town)
+    unbooked = ann.put("/rig/route", `{"route":[{"go":"juniper"},{"pick_up":1}]}`)
+    expect unbooked.status() == 409 and unbooked.text_at("error") == "not_booked"
+    expect unbooked.text_at("message").starts_with("Step 2 ")
+    for step in [
+      `{"go":"atlantis"}`,
+      `{"rest":{"at":"juniper","hours":0}}`,
+      `{"rest":{"at":"juniper","until":"9999-12-31T23:59:59Z"}}`,
+      `{"go":"juniper"},`.repeat(100) + `{"go":"juniper"}`,
+    ] {
+      expect ann.put("/rig/route", `{"route":[` + step + "]}").status() == 400
+    }
+
+    expect ann.get("/rig").body == before.body
   })
 }

@@ -8,6 +8,7 @@ import ./game/crowd
 import ./game/lot { Lot }
 import ./game/luck { Luck }
 import ./game/rig { Rig, Turn }
+import ./game/route { Step }
 import ./state { Game, History, State }
 
 // Other writers wait for a change, so long work is split into changes of about this many rows.
@@ -58,8 +59,12 @@ fn advance(edit state: State, now: Moment, most_turns: Int) -> Bool {
   false
 }
 
+pub fn set_route(edit state: State, owner: Str, steps: [Step]) {
+  change_rig(edit state, owner, (rig, turn) => rig.set_route(edit turn, steps))
+}
+
 // Gives a rig a turn at the game's present minute, and saves all that comes of it.
-pub fn change_rig<E>(edit state: State, owner: Str, act: fn(edit Rig, edit Turn) fails E) {
+fn change_rig<E>(edit state: State, owner: Str, act: fn(edit Rig, edit Turn) fails E) {
   var rig = state.rigs.get(owner) else panic("the caller has found the rig")
   (game, place) = (state.game(), rig.place())
   var turn = Turn { now: game.minute, luck: game.luck, lot: lot_now(state, place) }

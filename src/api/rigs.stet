@@ -1,19 +1,50 @@
 // The routes for a player's own rig.
 import error
 import json { Json }
+import time { Timestamp }
 import unicode
 import server/http { Created, Reply, Request, Response, SignedIn }
 import server/verbs { Verbs }
 import ../access
+import ../game/clock { Minute, stamp }
+import ../game/freight { Dollars }
 import ../game/rig { Rig }
+import ../game/route { BadStep, Step }
 import ../state { database }
+import ../world
+import ./views { EntryView, LoadView, MinutesLeft }
 
 pub fn add_routes(edit router: http.Router<Text>) {
   router.write("POST /rig", create)
   router.read("GET /rig", show)
+  router.write("PUT /rig/route", set_route)
 }
 
-data RigView is Json { name: Text }
+data RigView {
+  now: Timestamp,
+  name: Text,
+  balance: Dollars,
+  doing: EntryView,
+  minutes_left: MinutesLeft,
+  trailer: LoadView?,
+  booked: List<LoadView>,
+  route: List<Step>,
+}
+
+RigView is Json { writes_null = true }
+
+fn RigView.new(own: Rig, now: Minute) -> RigView {
+  RigView {
+    now: stamp(now),
+    name: own.name,
+    balance: own.balance,
+    doing: EntryView(own.log.open_entry(now)),
+    minutes_left: MinutesLeft(own.log.hours_at(now)),
+    trailer: own.trailer.map(load => LoadView(load)),
+    booked: own.booked.map(load => LoadView(load)),
+    route: own.route,
+  }
+}
 
 type RigName = Text
   where it.char_count() <= 80 and not unicode.trim(it).is_empty(), "must have 1 to 80 characters"
@@ -21,16 +52,45 @@ type RigName = Text
 data NewRig is Json { name: RigName }
 
 fn create(caller: SignedIn<Text>, request: Request, new: NewRig) -> Response {
-  database.write(request, caller, (state, _) => {
+  database.write(request, caller, (state, tx) => {
     if state.rigs.has(caller.id) {
       fail error.conflict("You already run a rig.", code: "has_rig")
     }
 
-    state.rigs.insert(caller.id, Rig(new.name, state.game().minute))
-    Created(RigView { name: new.name }).respond()
+    world.catch_up(edit state, tx.now)
+    now = state.game().minute
+    own = Rig(new.name, now)
+    state.rigs.insert(caller.id, own)
+    Created(RigView(own, now)).respond()
   })
 }
 
 fn show(caller: SignedIn<Text>, request: Request) -> RigView {
-  database.read(request, state => RigView { name: access.own_rig(state, caller).name })
+  database.read(request, state => RigView(access.own_rig(state, caller), state.game().minute))
+}
+
+type Steps = List<Step> where it.size <= 100, "must have at most 100 steps"
+data Orders is Json { route: Steps }
+
+fn set_route(caller: SignedIn<Text>, request: Request, orders: Orders) -> Response {
+  database.write(request, caller, (state, tx) => {
+    owner = access.rig_owner(state, caller)
+    world.catch_up(edit state, tx.now)
+    world.set_route(edit state, owner, orders.route) catch bad { fail refusal(bad) }
+    http.json_of(200, RigView(access.own_rig(state, caller), state.game().minute))
+  })
+}
+
+fn refusal(bad: BadStep) -> error.Error {
+  BadStep { step, fault } = bad
+  match fault {
+    :not_booked =>
+      error.conflict("Step {step} picks up a load that isn't waiting for you.", code: "{fault}")
+    :trailer_full =>
+      error.conflict("Step {step} picks up a load with a full trailer.", code: "{fault}")
+    :not_in_trailer =>
+      error.conflict("Step {step} delivers a load that won't be in the trailer.", code: "{fault}")
+    :repeated_lot => error.new(400, "Step {step} lists a lot twice.", code: "{fault}")
+    :too_far_off => error.new(400, "Step {step} rests for over a year.", code: "{fault}")
+  }
 }

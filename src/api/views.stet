@@ -4,6 +4,9 @@ import time { Timestamp }
 import ../game/atlas { Place }
 import ../game/clock { stamp }
 import ../game/freight { Dollars, Load, LoadId, Window }
+import ../game/hours { Duty, Hours }
+import ../game/logbook { Entry }
+import ./words
 
 pub data WindowView { place: Place, opens: Timestamp, closes: Timestamp }
 
@@ -24,4 +27,37 @@ pub fn LoadView.new(load: Load) -> LoadView {
   Load { id, cargo, pickup, delivery, pay } = load
   miles = atlas.miles_between(pickup.place, delivery.place)
   LoadView { id, cargo, pay, miles, pickup: WindowView(pickup), delivery: WindowView(delivery) }
+}
+
+pub data EntryView is Json {
+  from: Timestamp,
+  to: Timestamp,
+  minutes: Int,
+  duty: Duty,
+  place: Place,
+  remark: Text,
+}
+
+pub fn EntryView.new(entry: Entry) -> EntryView {
+  Entry { from, to, activity } = entry
+  EntryView {
+    from: stamp(from),
+    to: stamp(to),
+    minutes: to - from,
+    duty: activity.duty(),
+    place: activity.place(),
+    remark: words.activity(activity),
+  }
+}
+
+// `to_drive` is the least of the other three.
+pub data MinutesLeft { to_drive: Int, today: Int, in_shift: Int, this_week: Int }
+
+pub fn MinutesLeft.new(hours: Hours) -> MinutesLeft {
+  MinutesLeft {
+    to_drive: hours.driving_left(),
+    today: hours.left_today(),
+    in_shift: hours.left_in_shift(),
+    this_week: hours.left_this_week(),
+  }
 }

@@ -66,6 +66,11 @@ pub fn Logbook.hours_at(self, now: Minute) -> Hours {
   @hours_before.after(@activity.duty(), now - @since)
 }
 
+// The line that's still being written, as far as it has got.
+pub fn Logbook.open_entry(self, now: Minute) -> Entry {
+  Entry { from: @since, to: now, activity: @activity }
+}
+
 // Turns to an activity, and returns the line that this finishes, if any. If it's the activity
 // that's already open, only its end changes. A drive is cut short where the driver's time runs out.
 pub fn Logbook.begin(edit self, activity: Activity, now: Minute, until: Minute?) -> Entry? {

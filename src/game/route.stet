@@ -1,10 +1,12 @@
 // The orders that a player leaves for their driver.
+import json { Json }
 import time { Timestamp }
 import ./atlas { Place }
 import ./clock { Minute, hour }
 import ./freight { LoadId }
 
 pub type Step = go(Place) | pick_up(LoadId) | deliver(LoadId) | rest(Rest)
+pub Step is Json
 
 const longest_rest_hours = 365 * 24
 
