@@ -24,6 +24,20 @@ fn add_rig(player: TestClient, name: Str) -> Reply {
   player.post("/rig", json.object().put("name", name).finish())
 }
 
+fn newest_load() -> Int {
+  board = anonymous().get("/loads")
+  board.int_at("loads.{board.int_at("loads.size") - 1}.id")
+}
+
+fn book(player: TestClient, id: Int) -> Reply {
+  player.post("/rig/loads", json.object().put("id", id).finish())
+}
+
+fn route_to_haul(id: Int) -> Text {
+  `{"route":[{"go":"twin_silos"},{"pick_up":ID},{"deliver":ID},`.replace("ID", "{id}")
+    + `{"rest":{"at":"marrow_city","fallbacks":["twin_silos","big_als"]}}]}`
+}
+
 test "a player runs one rig, which survives a crash" with scenarios {
   with_server(() => {
     ann = sign_up("ann")
@@ -44,7 +58,8 @@ test "a player runs one rig, which survives a crash" with scenarios {
 fn set_up_customer(name: Str) -> Customer {
   (owner, spare) = (sign_up(name), log_in(name))
   expect add_rig(owner, "{name} express").status() == 201
-  expect owner.put("/rig/route", night_in_town).status() == 200
+  load = book(owner, newest_load()).int_at("id")
+  expect owner.put("/rig/route", route_to_haul(load)).status() == 200
   Customer { people: [owner], leavers: [(spare, spare.new_request("POST", "/logout", ""))] }
 }
 
@@ -131,5 +146,39 @@ test "a bad route is refused, and the old one stands" with scenarios {
     }
 
     expect ann.get("/rig").body == before.body
+  })
+}
+
+test "when several players book one load at once, one gets it" with scenarios {
+  with_server(() => {
+    players = ["ann", "bo", "cy"].map(sign_up)
+    for player in players { _ = add_rig(player, "Mule") }
+    id = newest_load()
+    statuses = simulate(only: [], () => tasks.map_index(3, i => book(players[i], id).status()))
+    expect statuses.sorted() == [201, 409, 409] and newest_load() != id
+    for i, player in players {
+      expect player.get("/rig").int_at("booked.size") == if statuses[i] == 201 { 1 } else { 0 }
+    }
+  })
+}
+
+test "a canceled load costs a fee, and goes back on the board for the others" with scenarios {
+  with_server(() => {
+    (ann, bo) = (sign_up("ann"), sign_up("bo"))
+    for player in [ann, bo] { _ = add_rig(player, "Mule") }
+    id = newest_load()
+    for unposted in [id + 1, -1, Int.max_value()] {
+      expect book(ann, unposted).text_at("error") == "not_on_board"
+    }
+
+    for _ in 0..3 { expect book(ann, newest_load()).status() == 201 }
+    expect book(ann, newest_load()).text_at("error") == "too_many_loads"
+
+    expect bo.delete("/rig/loads/{id}").status() == 404
+    expect ann.delete("/rig/loads/{id}").status() == 204
+    expect ann.delete("/rig/loads/{id}").status() == 404
+    expect ann.get("/rig").int_at("balance") == -150
+    expect book(ann, id).text_at("error") == "canceled_before"
+    expect book(bo, id).status() == 201
   })
 }

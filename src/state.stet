@@ -3,6 +3,7 @@ import server/saved_state { Tx }
 import server/store
 import ./game/atlas { Place }
 import ./game/clock { GameClock, Minute }
+import ./game/freight { LoadId }
 import ./game/logbook { Entry }
 import ./game/lot { Lot }
 import ./game/luck { Luck }
@@ -18,12 +19,17 @@ pub GameIndexes is store.Indexes<Int, Game> {
   fn add_keys(edit self, _key: Int, game: Game) { @next_tick.add(game.next_tick) }
 }
 
-pub data RigIndexes { next_turn: store.Index<(Minute, Int, Minute)>, space: store.Index<Text> }
+pub data RigIndexes {
+  next_turn: store.Index<(Minute, Int, Minute)>,
+  space: store.Index<Text>,
+  load: store.Index<LoadId>,
+}
 
 pub RigIndexes is store.Indexes<Text, Rig> {
   fn add_keys(edit self, _owner: Text, rig: Rig) {
     if rig.next_turn() is some(order) { @next_turn.add(order) }
     if rig.log.activity is :parked(place, :lot) { @space.add(place.name) }
+    for id in rig.load_ids() { @load.add_unique(id) }
   }
 }
 
@@ -35,6 +41,8 @@ pub type State {
   pub games: store.Table<Int, Game, store.InMemory, GameIndexes> = store.Table(),
   pub rigs: store.Table<Text, Rig, store.InMemory, RigIndexes> = store.Table(),  // by owner
   pub lots: store.Table<Text, Lot> = store.Table(),  // by place, once a rig has been there
+  // When each load was booked. A delivered load stays here, which keeps it off the board.
+  pub bookings: store.Table<LoadId, Minute> = store.Table(),
   pub entries: History<Entry> = store.Table(),
   pub payments: History<Payment> = store.Table(),
   pub nights: History<Night> = store.Table(),
@@ -59,7 +67,7 @@ pub State is saved_state.Stored {
 
   fn rules(before: State, after: State, edit tx: Tx) {
     // A new table won't compile until it's listed here. Give it a rule, or write `name: _`.
-    State { games, rigs, lots, entries, payments, nights } = after
+    State { games, rigs, lots, bookings, entries, payments, nights } = after
 
     goes_forward = games.all_old_rows(before.games, was => after.game().minute >= was.minute)
     tx.guard_rule("game time never goes back", goes_forward)
@@ -76,6 +84,16 @@ pub State is saved_state.Stored {
     })
 
     tx.guard_rule("each rig in a lot has a space of its own", spaces_add_up)
+
+    booked_once = rigs.all_changes(before.rigs, (_, old_rig, new_rig) => {
+      rig = new_rig else return true
+      rig.load_ids().all(id => {
+        (old_rig is some(was) and was.load_ids().has(id))
+          or (bookings.has(id) and not before.bookings.has(id))
+      })
+    })
+
+    tx.guard_rule("a rig gets a load only by taking it off the board", booked_once)
 
     history_is_kept = is_kept(before.entries, entries, after)
       and is_kept(before.payments, payments, after)

@@ -1,6 +1,7 @@
 // These tests break each rule in `State.rules` on purpose. The game never does, so nothing else
 // would notice if a rule were weakened or removed.
 import ./fixtures { new_game, order, play_until, rig_of }
+import ./world
 
 // Makes an edit to a game in which Ann's rig is ten minutes into a drive.
 fn rule_broken_by(make_edit: fn(edit State)) -> Text? {
@@ -60,4 +61,13 @@ test "money doesn't move without a payment, nor a payment without money" {
   ticket = Payment { at: 610, place: :juniper, reason: :ticket, amount: -250 }
   unpaid = rule_broken_by(state => state.payments.put(("ann", 0), ticket))
   expect unrecorded == "a balance is the sum of its payments" and unpaid == unrecorded
+}
+
+test "a rig can't hold a load that's still on the board" {
+  broken = rule_broken_by(state => {
+    _ = world.book(edit state, "ann", world.board(state)[0].id) catch _ { panic("it's on offer") }
+    state.bookings.clear()
+  })
+
+  expect broken == "a rig gets a load only by taking it off the board"
 }

@@ -5,9 +5,10 @@ import server/saved_state { Tx }
 import ./game/atlas { Place }
 import ./game/clock { GameClock, Minute, Pace }
 import ./game/crowd
+import ./game/freight { Load, LoadId }
 import ./game/lot { Lot }
 import ./game/luck { Luck }
-import ./game/rig { Rig, Turn }
+import ./game/rig { BookingRefusal, Rig, Turn }
 import ./game/route { Step }
 import ./state { Game, History, State }
 
@@ -63,6 +64,24 @@ pub fn set_route(edit state: State, owner: Str, steps: [Step]) {
   change_rig(edit state, owner, (rig, turn) => rig.set_route(edit turn, steps))
 }
 
+pub fn board(state: State) -> List<Load> {
+  game = state.game()
+  freight.open_loads(game.luck, game.minute).filter(load => not state.bookings.has(load.id))
+}
+
+pub fn book(edit state: State, owner: Str, id: LoadId) -> Load {
+  on_offer = board(state)
+  load = on_offer.first_where(it => it.id == id) else fail BookingRefusal.not_on_board
+  change_rig(edit state, owner, (rig, _) => rig.book(load))
+  state.bookings.insert(id, state.game().minute)
+  load
+}
+
+pub fn cancel(edit state: State, owner: Str, id: LoadId) {
+  change_rig(edit state, owner, (rig, turn) => rig.cancel(edit turn, id))
+  state.bookings.remove(id)
+}
+
 // Gives a rig a turn at the game's present minute, and saves all that comes of it.
 fn change_rig<E>(edit state: State, owner: Str, act: fn(edit Rig, edit Turn) fails E) {
   var rig = state.rigs.get(owner) else panic("the caller has found the rig")
@@ -93,13 +112,14 @@ pub fn lot_now(state: State, place: Place) -> Lot {
 // be more.
 pub fn remove_player(edit state: State, owner: Str) -> Bool {
   // A new table won't compile until it's listed here.
-  State { games: _, rigs: _, lots: _, entries: _, payments: _, nights: _ } = state
+  State { games: _, rigs: _, lots: _, bookings: _, entries: _, payments: _, nights: _ } = state
 
   if state.rigs.get(owner) is some(rig) {
     if rig.log.activity is :parked(place, :lot) {
       _ = state.lots.update(place.name, lot => lot.release_rig())
     }
 
+    for load in rig.booked { state.bookings.remove(load.id) }
     state.rigs.remove(owner)
   }
 

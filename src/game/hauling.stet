@@ -4,11 +4,27 @@ part of rig
 pub const most_bookings = 3
 const forfeit_fee = 150
 
-// Returns false if the rig already has as many loads waiting as it may.
-pub fn Rig.book(edit self, load: Load) -> Bool {
-  if @booked.size >= most_bookings { return false }
+// The loads that the rig has booked or is carrying.
+pub fn Rig.load_ids(self) -> List<LoadId> {
+  var ids = @booked.map(load => load.id)
+  if @trailer is some(load) { ids.push(load.id) }
+  ids
+}
+
+pub type BookingRefusal = not_on_board | too_many_loads | canceled_before | not_booked
+
+pub fn Rig.book(edit self, load: Load) {
+  if @booked.size >= most_bookings { fail BookingRefusal.too_many_loads }
+  if @canceled.has(load.id) { fail BookingRefusal.canceled_before }
   @booked.push(load)
-  true
+}
+
+pub fn Rig.cancel(edit self, edit turn: Turn, id: LoadId) {
+  if not @booked.any(load => load.id == id) { fail BookingRefusal.not_booked }
+  @canceled.push(id)
+  @canceled.retain(it => it >= freight.oldest_open_id(turn.now))
+  @forfeit(edit turn, id)
+  @reconsider(edit turn)
 }
 
 fn Rig.pick_up(edit self, edit turn: Turn, id: LoadId) -> Progress {

@@ -23,6 +23,7 @@ pub type Rig {
   pub readonly balance: Dollars = 0,
   pub readonly deliveries: Int = 0,
   pub readonly miles: Int = 0,
+  canceled: List<LoadId> = [],  // those that may still be on the board
   unbilled_miles: Int = 0,
   full_lots: List<FullLot> = [],  // since it last parked
 }

@@ -140,7 +140,7 @@ fn trip_with_load(opens: Minute = 0, closes: Minute = 5000, due: Minute = 5000) 
   var trip = Trip {}
   pickup = Window { place: :marrow_city, opens, closes }
   delivery = Window { place: :cinder_bay, opens: 0, closes: due }
-  expect trip.rig.book(Load { id: 7, cargo: "lumber", pickup, delivery, pay: 1000 })
+  trip.rig.book(Load { id: 7, cargo: "lumber", pickup, delivery, pay: 1000 })
   trip
 }
 
@@ -186,4 +186,13 @@ test "a load that's being unloaded can't be delivered again" {
   expect trip.order([:deliver(7)]) fails route.BadStep { step: 1, fault: :not_in_trailer }
   trip.follow([])
   expect trip.rig.balance == 1000 - 370
+}
+
+test "canceling a load ends the wait for it" {
+  var trip = trip_with_load(opens: 800)
+  trip.order(haul)
+  trip.run_until(200)
+  trip.rig.cancel(edit trip.turn, 7)
+  expect trip.rig.route.is_empty() and trip.rig.log.activity == :parked(:marrow_city, :lot)
+  expect trip.rig.cancel(edit trip.turn, 7) fails :not_booked
 }
