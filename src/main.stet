@@ -13,6 +13,7 @@ import server/rules
 import server/saved_state
 import ./api/accounts
 import ./api/highway
+import ./api/history
 import ./api/loads
 import ./api/rigs
 import ./game/luck { Luck }
@@ -22,6 +23,7 @@ import ./world
 fn add_routes(edit router: http.Router<Text>) {
   accounts.add_routes(edit router)
   highway.add_routes(edit router)
+  history.add_routes(edit router)
   loads.add_routes(edit router)
   rigs.add_routes(edit router)
   router.health("/healthz", () => true)

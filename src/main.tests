@@ -182,3 +182,35 @@ test "a canceled load costs a fee, and goes back on the board for the others" wi
     expect book(bo, id).status() == 201
   })
 }
+
+test "the fourth rig into a lot of three comes back to its logbook, its bills and the story"
+    with scenarios {
+  with_server(() => {
+    players = ["ann", "bo", "cy", "di"].map(sign_up)
+    for player in players { _ = add_rig(player, "Mule") }
+    for player in reverse players {
+      _ = player.put("/rig/route", night_in_town)
+      wait(1m)
+    }
+
+    // It all happens while the server is down.
+    kill()
+    move_clock(6h)
+    start([])
+    wait(3s)
+    expect players.map(player => player.get("/rig/nights").int_at("nights.size")) == [1, 0, 0, 0]
+
+    ann = players[0]
+    story = ann.get("/rig/nights").text_at("nights.0.story")
+    expect story.contains("had gone 1 min earlier") and story.ends_with("a space at Twin Silos.")
+    earnings = ann.get("/rig/earnings")
+    expect earnings.int_at("balance") == -160
+    expect earnings.text_at("payments.0.remark") == "Fuel for 160 miles."
+
+    newest = ann.get("/rig/logbook?limit=3")
+    oldest = ann.get("/rig/logbook?cursor={newest.text_at("next")}")
+    expect newest.text_at("entries.0.duty") == "driving" and oldest.int_at("entries.size") == 1
+    driven = [0, 1, 2].sum(i => newest.int_at("entries.{i}.minutes"))
+    expect oldest.int_at("entries.0.minutes") + driven + newest.int_at("current.minutes") == 364
+  })
+}

@@ -6,6 +6,7 @@ import ../game/clock { stamp }
 import ../game/freight { Dollars, Load, LoadId, Window }
 import ../game/hours { Duty, Hours }
 import ../game/logbook { Entry }
+import ../game/records { Payment }
 import ./words
 
 pub data WindowView { place: Place, opens: Timestamp, closes: Timestamp }
@@ -59,5 +60,26 @@ pub fn MinutesLeft.new(hours: Hours) -> MinutesLeft {
     today: hours.left_today(),
     in_shift: hours.left_in_shift(),
     this_week: hours.left_this_week(),
+  }
+}
+
+pub type PaymentKind = delivery | forfeit | fuel | ticket | recovery
+
+pub data PaymentView { at: Timestamp, kind: PaymentKind, amount: Dollars, remark: Text }
+
+pub fn PaymentView.new(payment: Payment) -> PaymentView {
+  kind: PaymentKind = match payment.reason {
+    :delivery(_, _) => :delivery
+    :forfeit(_) => :forfeit
+    :fuel(_) => :fuel
+    :ticket => :ticket
+    :recovery(_) => :recovery
+  }
+
+  PaymentView {
+    at: stamp(payment.at),
+    kind,
+    amount: payment.amount,
+    remark: words.payment(payment),
   }
 }

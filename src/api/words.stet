@@ -1,9 +1,13 @@
 // The game's events, as sentences for the player.
+import ../game/clock { Minute, day, hour }
 import ../game/logbook { Activity }
+import ../game/records { FullLot, Night, Payment }
 
 fn duration(minutes: Int) -> Text {
   if minutes < 60 { "{minutes} min" } else { "{minutes / 60} h {(minutes % 60).zero_pad(2)} min" }
 }
+
+fn time_of_day(at: Minute) -> Text { "{(at % day / hour).zero_pad(2)}:{(at % hour).zero_pad(2)}" }
 
 pub fn activity(doing: Activity) -> Text {
   match doing {
@@ -19,4 +23,42 @@ pub fn activity(doing: Activity) -> Text {
     :parked(place, :ramp) => "Parked on the ramp outside {place.title}."
     :parked(place, :yard) => "Parked in the yard at {place.title}."
   }
+}
+
+pub fn payment(paid: Payment) -> Text {
+  place = paid.place.title
+  match paid.reason {
+    :delivery(load, arrived) => {
+      minutes_late = arrived - load.delivery.closes
+      timing = if minutes_late > 0 { "{duration(minutes_late)} late" } else { "on time" }
+      "Delivered {load.cargo} from {load.pickup.place.title} to {place}, {timing}."
+    }
+    :forfeit(id) => "Fee for not picking up load {id}."
+    :fuel(miles) => "Fuel for {miles.with_noun("mile", "miles")}."
+    :ticket => "Ticket for parking on the ramp outside {place}."
+    :recovery(0) => "Recovery at {place}."
+    :recovery(miles) => "Recovery, with a {miles}-mile tow to {place}."
+  }
+}
+
+pub fn night(account: Night) -> Text {
+  (place, time) = (account.place.title, time_of_day(account.parked))
+  ending = match account.berth {
+    :lot => "At {time} you found a space at {place}."
+    :ramp => "With nowhere left to try, you slept on the ramp and got a ticket."
+    :yard =>
+      "Your time ran out before you found a space, and at {time} a wrecker left you at {place}."
+  }
+
+  "{account.full_lots.map(full_lot).join(" ")} {ending}"
+}
+
+fn full_lot(full: FullLot) -> Text {
+  arrival = "You reached {full.place.title} at {time_of_day(full.arrived)}"
+  missed_by = full.arrived - full.last_space_went
+  if missed_by == 0 {
+    return "{arrival}, and watched the truck ahead take the last space."
+  }
+
+  "{arrival}, and its last space had gone {duration(missed_by)} earlier."
 }
