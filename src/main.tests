@@ -65,7 +65,7 @@ fn set_up_customer(name: Str) -> Customer {
 
 test "each route keeps players apart" with scenarios {
   set_time_limit(5m)
-  access_test.run(with_server, set_up_customer)
+  access_test.run(with_server, set_up_customer, [:shared_reply("GET /standings")])
 }
 
 test "no sequence of requests breaks a rule" (seed: request_search.Seed) with scenarios {
@@ -212,5 +212,23 @@ test "the fourth rig into a lot of three comes back to its logbook, its bills an
     expect newest.text_at("entries.0.duty") == "driving" and oldest.int_at("entries.size") == 1
     driven = [0, 1, 2].sum(i => newest.int_at("entries.{i}.minutes"))
     expect oldest.int_at("entries.0.minutes") + driven + newest.int_at("current.minutes") == 364
+  })
+}
+
+test "everyone sees how full the lots are, and who has earned most" with scenarios {
+  with_server(() => {
+    (ann, bo) = (sign_up("ann"), sign_up("bo"))
+    _ = add_rig(ann, "Mule")
+    _ = add_rig(bo, "Dozer")
+    _ = ann.put("/rig/route", night_in_town)
+    wait(5h, jumps: 10)
+    expect anonymous().get("/lots").json_at("lots.2")
+      == `{"place":"marrow_city","spaces":3,"free":2,"regulars":1}`
+    wait(11h, jumps: 10)
+    expect anonymous().get("/lots").int_at("lots.2.regulars") == 0
+
+    standings = bo.get("/standings")
+    expect standings.text_at("rigs.0.name") == "Dozer"
+    expect standings.json_at("rigs.1") == `{"name":"Mule","balance":-125,"deliveries":0}`
   })
 }

@@ -3,7 +3,7 @@ import server/saved_state { Tx }
 import server/store
 import ./game/atlas { Place }
 import ./game/clock { GameClock, Minute }
-import ./game/freight { LoadId }
+import ./game/freight { Dollars, LoadId }
 import ./game/logbook { Entry }
 import ./game/lot { Lot }
 import ./game/luck { Luck }
@@ -23,6 +23,7 @@ pub data RigIndexes {
   next_turn: store.Index<(Minute, Int, Minute)>,
   space: store.Index<Text>,
   load: store.Index<LoadId>,
+  balance: store.Index<Dollars>,
 }
 
 pub RigIndexes is store.Indexes<Text, Rig> {
@@ -30,6 +31,7 @@ pub RigIndexes is store.Indexes<Text, Rig> {
     if rig.next_turn() is some(order) { @next_turn.add(order) }
     if rig.log.activity is :parked(place, :lot) { @space.add(place.name) }
     for id in rig.load_ids() { @load.add_unique(id) }
+    @balance.add(rig.balance)
   }
 }
 

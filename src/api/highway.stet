@@ -1,10 +1,19 @@
 // The routes that show what all players share.
 import json { Json }
-import server/http { Anyone }
+import time { Timestamp }
+import server/http { Anyone, Request, SignedIn }
 import server/verbs { Verbs }
 import ../game/atlas { Place }
+import ../game/clock { stamp }
+import ../game/freight { Dollars }
+import ../state { database }
+import ../world
 
-pub fn add_routes(edit router: http.Router<Text>) { router.read("GET /map", show_map) }
+pub fn add_routes(edit router: http.Router<Text>) {
+  router.read("GET /map", show_map)
+  router.read("GET /lots", show_lots)
+  router.read("GET /standings", show_standings)
+}
 
 data PlaceView { id: Place, name: Text, has_docks: Bool, spaces: Int, usual_crowd: Int }
 data RoadView { between: List<Place>, miles: Int }
@@ -21,4 +30,37 @@ fn show_map(_: Anyone) -> MapView {
 
   roads = atlas.roads.map(((one, other, miles)) => RoadView { between: [one, other], miles })
   MapView { home: atlas.home, places, roads }
+}
+
+data LotView { place: Place, spaces: Int, free: Int, regulars: Int }
+data LotsView is Json { now: Timestamp, lots: List<LotView> }
+
+fn show_lots(_: Anyone, request: Request) -> LotsView {
+  database.read(request, state => {
+    lots = Place.all.map(place => {
+      lot = world.lot_now(state, place)
+      LotView { place, spaces: lot.spaces, free: lot.free_spaces(), regulars: lot.rigs }
+    })
+
+    LotsView { now: stamp(state.game().minute), lots }
+  })
+}
+
+// This is all that a player is shown of another's rig.
+data Standing { name: Text, balance: Dollars, deliveries: Int }
+data StandingsView is Json { rigs: List<Standing> }
+
+const standings_size = 100
+
+fn show_standings(_: SignedIn<Text>, request: Request) -> StandingsView {
+  database.read(request, state => {
+    leaders = state.rigs.all_by(it => it.balance).reversed().limit(standings_size).values()
+    StandingsView {
+      rigs: leaders.map(rig => Standing {
+        name: rig.name,
+        balance: rig.balance,
+        deliveries: rig.deliveries,
+      }),
+    }
+  })
 }
