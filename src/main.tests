@@ -232,3 +232,20 @@ test "everyone sees how full the lots are, and who has earned most" with scenari
     expect standings.json_at("rigs.1") == `{"name":"Mule","balance":-125,"deliveries":0}`
   })
 }
+
+test "a forecast starts from where the rig is, and changes nothing" with scenarios {
+  with_server(() => {
+    ann = sign_up("ann")
+    _ = add_rig(ann, "Mule")
+    _ = ann.put("/rig/route", night_in_town)
+    wait(5h, jumps: 10)
+    before = ann.get("/rig")
+
+    forecast = ann.post("/rig/forecast", `{"route":[{"go":"big_als"}]}`)
+    expect forecast.int_at("profit") == -40 and forecast.int_at("entries.1.minutes") == 46
+    expect forecast.int_at("entries.1.minutes_left_to_drive")
+      == before.int_at("minutes_left.to_drive") - 46
+    expect ann.post("/rig/forecast", `{"route":[{"deliver":1}]}`).status() == 409
+    expect ann.get("/rig").body == before.body
+  })
+}

@@ -1,5 +1,6 @@
 // The routes for a player's own rig.
 import error
+import format
 import json { Json }
 import time { Timestamp }
 import unicode
@@ -7,17 +8,19 @@ import server/http { Created, Reply, Request, Response, SignedIn }
 import server/verbs { Verbs }
 import ../access
 import ../game/clock { Minute, stamp }
+import ../game/forecast { Forecast }
 import ../game/freight { Dollars }
 import ../game/rig { Rig }
 import ../game/route { BadStep, Step }
 import ../state { database }
 import ../world
-import ./views { EntryView, LoadView, MinutesLeft }
+import ./views { EntryView, LoadView, MinutesLeft, PaymentView }
 
 pub fn add_routes(edit router: http.Router<Text>) {
   router.write("POST /rig", create)
   router.read("GET /rig", show)
   router.write("PUT /rig/route", set_route)
+  router.read("POST /rig/forecast", show_forecast)
 }
 
 data RigView {
@@ -78,6 +81,29 @@ fn set_route(caller: SignedIn<Text>, request: Request, orders: Orders) -> Respon
     world.catch_up(edit state, tx.now)
     world.set_route(edit state, owner, orders.route) catch bad { fail refusal(bad) }
     http.json_of(200, RigView(access.own_rig(state, caller), state.game().minute))
+  })
+}
+
+data ForecastLine { entry: format.Flat<EntryView>, minutes_left_to_drive: Int }
+
+data ForecastView is Json {
+  profit: Dollars,
+  payments: List<PaymentView>,
+  entries: List<ForecastLine>,
+}
+
+fn show_forecast(caller: SignedIn<Text>, request: Request, orders: Orders) -> ForecastView {
+  database.read(request, state => {
+    own = access.own_rig(state, caller)
+    expected = Forecast(own, orders.route, state.game().minute) catch bad { fail refusal(bad) }
+    ForecastView {
+      profit: expected.payments.sum(payment => payment.amount),
+      payments: expected.payments.map(payment => PaymentView(payment)),
+      entries: expected.entries.map(((entry, hours)) => ForecastLine {
+        entry: format.Flat(EntryView(entry)),
+        minutes_left_to_drive: hours.driving_left(),
+      }),
+    }
   })
 }
 
