@@ -70,3 +70,13 @@ test "a player who leaves gives up their space and their records, and nobody els
   expect state.entries.size() == 3 and state.entries.count_under("b") == 3
   expect state.payments.all().keys() == [("b", 0)]
 }
+
+test "catching up in batches gives the same game, even if one ends partway through a minute" {
+  var whole = new_game(owners)
+  for owner in owners { order(edit whole, owner, sleep_in_town + [:go(:cinder_bay)]) }
+  var batched = copy whole
+  play_until(edit whole, 3000)
+  most_turns = each(1, 2, 7)
+  while not advance(edit batched, real_time(3000), most_turns) {}
+  expect batched.entries.all().to_list() == whole.entries.all().to_list()
+}
