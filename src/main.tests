@@ -4,7 +4,7 @@ import tasks
 import server/access_test { Customer }
 import server/request_search
 import server/scenarios {
-  Reply, TestClient, anonymous, as_user, day, kill, move_clock, start, wait,
+  Reply, TestClient, anonymous, as_user, becomes_true, day, kill, move_clock, start, wait,
 }
 
 fn with_server(scenario: fn()) { scenarios.run(main, scenario) }
@@ -59,13 +59,19 @@ fn set_up_customer(name: Str) -> Customer {
   (owner, spare) = (sign_up(name), log_in(name))
   expect add_rig(owner, "{name} express").status() == 201
   load = book(owner, newest_load()).int_at("id")
+  expect owner.post("/rig/forecast", route_to_haul(load)).status() == 200
   expect owner.put("/rig/route", route_to_haul(load)).status() == 200
   Customer { people: [owner], leavers: [(spare, spare.new_request("POST", "/logout", ""))] }
 }
 
 test "each route keeps players apart" with scenarios {
   set_time_limit(5m)
-  access_test.run(with_server, set_up_customer, [:shared_reply("GET /standings")])
+
+  // A booking can't be replayed, since it works only once. It has scenes of its own below.
+  access_test.run(with_server, set_up_customer, [
+    :shared_reply("GET /standings"),
+    :untested("POST /rig/loads"),
+  ])
 }
 
 test "no sequence of requests breaks a rule" (seed: request_search.Seed) with scenarios {
@@ -247,5 +253,45 @@ test "a forecast starts from where the rig is, and changes nothing" with scenari
       == before.int_at("minutes_left.to_drive") - 46
     expect ann.post("/rig/forecast", `{"route":[{"deliver":1}]}`).status() == 409
     expect ann.get("/rig").body == before.body
+  })
+}
+
+test "whatever fails, acknowledged orders are kept, and nothing is charged twice" with scenarios {
+  with_server(() => {
+    ann = sign_up("ann")
+    _ = add_rig(ann, "Mule")
+    load = book(ann, newest_load()).int_at("id")
+    retrying = ann.with_header("idempotency-key", "cancel")
+    orders = simulate(() => {
+      _ = retrying.delete("/rig/loads/{load}")
+      reply = ann.put("/rig/route", night_in_town)
+      move_clock(4h)
+      wait(3s)
+      reply
+    })
+
+    expect retrying.delete("/rig/loads/{load}").status() == 204
+    if orders.end is not :status(200) {
+      expect ann.put("/rig/route", night_in_town).status() == 200
+    }
+
+    move_clock(day)
+    wait(70s)
+    expect ann.get("/rig").text_at("doing.remark") == "Parked in the yard at Marrow City."
+    earnings = ann.get("/rig/earnings")
+    expect earnings.int_at("balance") == -150 - 125 and earnings.int_at("payments.size") == 2
+  })
+}
+
+test "a player who leaves gives back their space and their booked loads" with scenarios {
+  with_server(() => {
+    ann = sign_up("ann")
+    _ = add_rig(ann, "Mule")
+    _ = ann.put("/rig/route", night_in_town)
+    wait(5h, jumps: 10)
+    load = book(ann, newest_load()).int_at("id")
+    expect ann.call("DELETE", "/me", `{"password":"ann password"}`).status() == 204
+    expect becomes_true(10s, () => newest_load() == load)
+    expect anonymous().get("/lots").int_at("lots.2.free") == 3
   })
 }
