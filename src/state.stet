@@ -102,24 +102,12 @@ pub State is saved_state.Stored {
       and is_kept(before.nights, nights, after)
     tx.guard_rule("a rig's history is only added to", history_is_kept)
 
-    logs_are_whole = rigs.all_changes(
-      before.rigs,
-      (owner, _, _) => log_is_whole(before, after, owner),
-    )
-      and entries.all_changes(
-        before.entries,
-        ((owner, _), _, _) => log_is_whole(before, after, owner),
-      )
+    logs_are_whole = changed_owners(before, after, before.entries, entries)
+      .all(owner => log_is_whole(before, after, owner))
     tx.guard_rule("a logbook has each minute once", logs_are_whole)
 
-    money_adds_up = rigs.all_changes(
-      before.rigs,
-      (owner, _, _) => balance_adds_up(before, after, owner),
-    )
-      and payments.all_changes(
-        before.payments,
-        ((owner, _), _, _) => balance_adds_up(before, after, owner),
-      )
+    money_adds_up = changed_owners(before, after, before.payments, payments)
+      .all(owner => balance_adds_up(before, after, owner))
     tx.guard_rule("a balance is the sum of its payments", money_adds_up)
   }
 }
@@ -130,6 +118,27 @@ fn is_kept<Row: Copy + Owned + Equal>(
   after: State,
 ) -> Bool {
   history.all_changes(was, ((owner, _), old_row, _) => old_row is none or not after.rigs.has(owner))
+}
+
+// The players whose rig has changed, or whose rows in this history have.
+fn changed_owners<Row: Copy + Owned + Equal>(
+  before: State,
+  after: State,
+  was: History<Row>,
+  history: History<Row>,
+) -> Set<Text> {
+  var owners = Set<Text>()
+  _ = after.rigs.all_changes(before.rigs, (owner, _, _) => {
+    owners.add(owner)
+    true
+  })
+
+  _ = history.all_changes(was, ((owner, _), _, _) => {
+    owners.add(owner)
+    true
+  })
+
+  owners
 }
 
 // Whether the new entries lead, end to end, from the line that was open to the one that is now.
