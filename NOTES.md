@@ -14,3 +14,34 @@
 5. A load that I've booked is mine alone, and my balance is the sum of what I was paid and charged.
 6. The game comes out the same whether or not I'm watching, and even if the server was down.
 7. Nobody else can give my rig orders, or read my route or my records.
+
+## Other rules
+
+Parking
+- Within one minute, trucks whose rest is over leave first, then passing trucks arrive, and then rigs. Among rigs, the one that began its last road or dock work first is ahead, and an exact tie goes by the owners' ids.
+- Passing trucks arrive from 16:00 to 01:00, and stay ten hours.
+- At the end of its route, a driver tries the lot where they are, or else takes its ramp and the ticket. Once they've rested ten hours, the rig waits in that place's yard, which is free and takes no space. A new rig starts in the yard too.
+- A longer rest holds its space or ramp for 34 hours at most, and goes on in the yard.
+- A night's account is written when the rig next parks.
+
+Hours
+- Waiting at a dock, loading, unloading and being towed are work. Work may go on past the 14 hours, and a short rest doesn't pause them.
+- A rig that's parked in its dock's town stays parked until the window opens.
+- A rest's `hours` include what the driver has already rested there, so sending the same route again changes nothing.
+- A parked driver with no time left stays parked until they have some. One with a minute left sets off.
+- A wrecker takes 90 minutes, and a minute a mile to the yard at the nearer end of the road. The driver rests there until they may drive, and then goes on with the route. If they were heading for a rest, they take it there.
+- A driver who has to leave a dock or a full lot with no time left is recovered on the spot.
+
+Routes and loads
+- New orders wake a parked or waiting rig at once. Any other first finishes its road, its dock work or its tow.
+- A route is refused if its loads are in an impossible order, but not for being late or short of hours. It has at most 100 steps, and a rest lasts at most a year.
+- A load is posted every 15 minutes, however many play, and stays on the board until it's booked or its pickup closes. Reaching a dock in the minute that it closes is on time.
+- A missed pickup is charged at the rig's next stop or junction while that step is in progress, and both of the load's steps are dropped. A booked load that's on no route stays booked until it's canceled.
+- A canceled load goes back on the board, but not for the rig that canceled it. A load in the trailer can't be canceled.
+- A balance starts at 0 and may go below it. Fuel is charged at each stop.
+
+The server
+- After an outage, the game is played forward through the missed time. Until it has caught up, orders get 503 `catching_up`, and reads show how far it has got.
+- If the machine's clock is set back, the game waits for it. A game that has run at a faster pace stays ahead of UTC.
+- Signed-in players see each other's rig names, balances and numbers of deliveries. A name has up to 80 characters, and needn't be unique.
+- Deleting an account deletes its rig and records, frees its space, and puts loads that it hadn't picked up back on the board.
