@@ -257,6 +257,7 @@ test "a forecast starts from where the rig is, and changes nothing" with scenari
 }
 
 test "whatever fails, acknowledged orders are kept, and nothing is charged twice" with scenarios {
+  set_time_limit(120s)
   with_server(() => {
     ann = sign_up("ann")
     _ = add_rig(ann, "Mule")

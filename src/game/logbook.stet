@@ -63,6 +63,24 @@ pub fn Logbook.new(place: Place, now: Minute) -> Logbook {
 pub fn Logbook.hours_at(self, now: Minute) -> Hours {
   require @since <= now <= (@until else now)
 
+  // Each minute of the open line counts as what it is.
+  claim if @activity is :driving(_, _) {
+    result.driven_today == @hours_before.driven_today + now - @since
+      and result.driven_this_week == @hours_before.driven_this_week + now - @since
+  }
+
+  claim if @activity is not :parked(_, _) and now > @since {
+    result.shift == @hours_before.shift + now - @since and result.rested == 0
+  }
+
+  claim if result.driven_today < @hours_before.driven_today or result.shift < @hours_before.shift {
+    @activity is :parked(_, _) and @hours_before.rested + now - @since >= 600
+  }
+
+  claim if result.driven_this_week < @hours_before.driven_this_week {
+    @activity is :parked(_, _) and @hours_before.rested + now - @since >= 2040
+  }
+
   @hours_before.after(@activity.duty(), now - @since)
 }
 
