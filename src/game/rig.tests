@@ -1,3 +1,6 @@
+import ./clock { day, hour }
+import ./forecast { Forecast }
+
 // One rig on its own, with the usual delays. Each lot has one space, or none if it's listed as
 // full.
 data Trip {
@@ -195,4 +198,167 @@ test "canceling a load ends the wait for it" {
   trip.rig.cancel(edit trip.turn, 7)
   expect trip.rig.route.is_empty() and trip.rig.log.activity == :parked(:marrow_city, :lot)
   expect trip.rig.cancel(edit trip.turn, 7) fails :not_booked
+}
+
+// These are in the game's second week, which leaves room for the driving that came before.
+fn monday(at_hour: Int, minutes: Int = 0) -> Minute { 7 * day + at_hour * hour + minutes }
+
+fn tuesday(at_hour: Int, minutes: Int = 0) -> Minute { monday(at_hour, minutes) + day }
+
+fn wednesday(at_hour: Int, minutes: Int = 0) -> Minute { tuesday(at_hour, minutes) + day }
+
+fn road_to_town(minutes: Int) -> Activity {
+  :driving(Road { from: :twin_silos, to: :marrow_city, miles: minutes }, 0)
+}
+
+// How many minutes of each limit a driver has used.
+data Used { today: Int = 9 * hour, shift: Int = 12 * hour, week: Int = 9 * hour }
+
+// A rig on its last road, which reaches Marrow City on Monday at 20:00.
+fn nearing_town(used: Used) -> Trip {
+  var log = Logbook(:twin_silos, 0), earlier = used.week - used.today
+  for days_ago in reverse 1..earlier.ceil_div(660) + 1 {
+    (start, minutes) = (monday(8) - days_ago * day, min(earlier, 660))
+    _ = log.begin(road_to_town(minutes), start, start + minutes)
+    _ = log.begin(:parked(:twin_silos, :yard), start + minutes, none)
+    earlier -= minutes
+  }
+
+  _ = log.begin(:waiting(:twin_silos, 0), monday(20) - used.shift, none)
+  _ = log.begin(road_to_town(used.today), monday(20) - used.today, monday(20))
+  var trip = Trip { rig: Rig { name: "Mule", log } }
+  trip.move_to(log.since)
+  trip
+}
+
+// That rig once it has parked, with nothing yet in its records.
+fn parked_in_town(berth: Berth = :lot, used: Used = Used {}) -> Trip {
+  var trip = nearing_town(used)
+  if berth is :ramp { trip.full = [:marrow_city] }
+  trip.run_until(monday(20))
+  if berth is :yard { trip.rig.park(edit trip.turn, :yard) }
+  trip.turn.entries.clear()
+  trip.turn.payments.retain(it => it.reason is not :fuel(_))
+  trip
+}
+
+fn Trip.book_from_town(edit self, opens: Minute, closes: Minute) {
+  pickup = Window { place: :marrow_city, opens, closes }
+  delivery = Window { place: :cinder_bay, opens, closes: closes + 7 * day }
+  @rig.book(Load { id: 7, cargo: "lumber", pickup, delivery, pay: 1000 })
+}
+
+fn Trip.carry_to_town(edit self, opens: Minute, closes: Minute) {
+  pickup = Window { place: :cinder_bay, opens: 0, closes: 0 }
+  delivery = Window { place: :marrow_city, opens, closes }
+  @rig.trailer = Load { id: 7, cargo: "lumber", pickup, delivery, pay: 1000 }
+}
+
+// The rig stayed where it had parked until `leaves`, in one line, and then worked the dock.
+fn Trip.expect_stay(self, berth: Berth, leaves: Minute, work: Activity) {
+  expect @turn.entries[..2] == [
+    Entry { from: monday(20), to: leaves, activity: :parked(:marrow_city, berth) },
+    Entry { from: leaves, to: leaves + 75, activity: work },
+  ]
+}
+
+// When each payment was made and for how much, apart from fuel.
+fn Trip.money(self) -> List<(Minute, Dollars)> {
+  @turn.payments.filter(it => it.reason is not :fuel(_)).map(it => (it.at, it.amount))
+}
+
+const loading = Activity.loading(:marrow_city, 7)
+const unloading = Activity.unloading(:marrow_city, 7)
+
+test "a parked driver whose shift has run out finishes their rest before they load" {
+  berth = each(Berth.all)
+  var trip = parked_in_town(berth)
+  trip.book_from_town(tuesday(1), tuesday(8))
+  trip.order(haul)
+  trip.run_until(tuesday(7, 15))
+  trip.expect_stay(berth, tuesday(6), loading)
+  expect trip.rig.log.activity is :driving(_, _) and trip.rig.log.hours_before.driving_left() == 660
+  expect trip.payments() == if berth is :ramp { [(:ticket, -250)] } else { [] }
+}
+
+test "a pickup that closes in the minute that the rest ends is made" {
+  var trip = parked_in_town()
+  trip.book_from_town(tuesday(1), tuesday(6))
+  trip.follow(haul)
+  trip.expect_stay(:lot, tuesday(6), loading)
+}
+
+test "one that closes sooner is missed, and charged when the rest ends" {
+  var trip = parked_in_town()
+  trip.book_from_town(tuesday(1), tuesday(5))
+  trip.follow(haul)
+  expect trip.stays() == [(:marrow_city, :lot, 600)] and trip.turn.entries.size == 1
+  expect trip.money() == [(tuesday(6), -150)] and trip.payments() == [(:forfeit(7), -150)]
+  expect trip.rig.route.is_empty() and trip.rig.booked.is_empty()
+}
+
+test "a rested driver stays parked until the window opens" {
+  var trip = parked_in_town()
+  trip.book_from_town(tuesday(7), tuesday(12))
+  trip.follow(haul)
+  trip.expect_stay(:lot, tuesday(7), loading)
+}
+
+test "a window that opens in the minute that the shift ends has to wait" {
+  var trip = parked_in_town()
+  trip.book_from_town(monday(22), tuesday(7))
+  trip.follow(haul)
+  trip.expect_stay(:lot, tuesday(6), loading)
+}
+
+test "a parked driver with any time left goes to the dock, and is recovered from it" {
+  opens = each(monday(21), monday(21, 59))
+  var trip = parked_in_town()
+  trip.book_from_town(opens, tuesday(7))
+  trip.follow(haul)
+  trip.expect_stay(:lot, opens, loading)
+  expect trip.money()[0] == (opens + 75, -750)
+}
+
+test "a delivery waits for the driver's rest, and pays less if that makes it late" {
+  var trip = parked_in_town()
+  trip.carry_to_town(monday(23), tuesday(4))
+  trip.follow([:deliver(7)])
+  trip.expect_stay(:lot, tuesday(6), unloading)
+  expect trip.money() == [(tuesday(7, 15), 800)]
+}
+
+test "a driver who has used up the week keeps their space for all 34 hours" {
+  var trip = parked_in_town(used: Used { week: 60 * hour })
+  trip.carry_to_town(monday(23), wednesday(8))
+  trip.follow([:deliver(7)])
+  trip.expect_stay(:lot, wednesday(6), unloading)
+  expect trip.money() == [(wednesday(7, 15), 1000)]
+}
+
+test "a driver who drives into town with no time left still works the dock" {
+  var trip = nearing_town(Used { today: 11 * hour, week: 11 * hour })
+  trip.carry_to_town(monday(12), monday(23))
+  trip.follow([:deliver(7)])
+  expect trip.turn.entries[1] == Entry { from: monday(20), to: monday(21, 15), activity: unloading }
+  expect trip.money() == [(monday(21, 15), 1000)]
+}
+
+test "the forecast shows a driver with a minute left sleeping ten hours before a later pickup" {
+  var trip = parked_in_town(used: Used { shift: 839 })
+  trip.book_from_town(tuesday(5, 21), tuesday(12))
+  expected = Forecast(trip.rig, haul, monday(20))
+  expect expected.entries[..2].map(((entry, left)) => (entry.to, left.driving_left()))
+    == [(tuesday(6), 660), (tuesday(7, 15), 660)]
+  expect not expected.payments.any(it => it.reason is :recovery(_))
+}
+
+test "with no time left, a step to where the rig is parked waits only in the yard" {
+  berth = each(Berth.all)
+  step = each(Step.go(:marrow_city), Step.rest(Rest { at: :marrow_city, hours: 1 }))
+  var trip = parked_in_town(berth, Used { shift: 14 * hour })
+  trip.order([step])
+  trip.run_until(monday(21))
+  expect trip.rig.route.is_empty() == (berth is not :yard)
+  expect trip.rig.log.activity == :parked(:marrow_city, berth) and trip.rig.log.until == tuesday(6)
 }
