@@ -84,6 +84,11 @@ fn audit_logbook(state: State, owner: Str) -> Int {
       tows.push(minute)
     }
 
+    // Whatever a parked driver leaves for, they have time to drive.
+    if rest > 0 and entry.activity is not :parked(_, _) {
+      expect today < 660 and this_week < 3600 and minute - (shift_began else minute) < 840
+    }
+
     while minute < entry.to {
       rest = if entry.activity is :parked(_, _) { rest + 1 } else { 0 }
       if rest == 0 and shift_began is none { shift_began = minute }

@@ -8,15 +8,16 @@ const wrecker_wait = 90
 
 // Returns true if the rig is at `goal` and ready for work. Otherwise it has begun what comes first.
 fn Rig.head_for(edit self, edit turn: Turn, goal: Place) -> Bool {
-  rest_needed = @log.hours_at(turn.now).rest_needed()
+  driver = @log.hours_at(turn.now)
+  is_out_of_time = driver.driving_left() == 0
   is_there = @place() == goal
 
   // A recovered rig stays in the yard even if its dock is next door, or it would be stranded again.
-  if rest_needed > 0 and @log.activity is :parked(_, berth) and (berth is :yard or not is_there) {
-    @stay_parked(edit turn, turn.now + rest_needed)
+  if is_out_of_time and @log.activity is :parked(_, berth) and (berth is :yard or not is_there) {
+    @stay_parked(edit turn, turn.now + driver.rest_needed())
   } else if is_there {
     return true
-  } else if rest_needed > 0 {
+  } else if is_out_of_time {
     @recover(edit turn, @place(), 0)
   } else {
     road = atlas.next_road(@place(), goal)
@@ -34,6 +35,8 @@ pub fn miles_covered(road: Road, traffic: Int, minutes: Int) -> Int {
 
 // Returns whether the rig reached the road's end. If it didn't, it's towed to the nearer one.
 fn Rig.finish_road(edit self, edit turn: Turn, road: Road, traffic: Int) -> Bool {
+  proved require @log.activity is :driving(_, _)
+
   behind = miles_covered(road, traffic, turn.now - @log.since)
   ahead = road.miles - behind
   @miles += behind
@@ -45,6 +48,8 @@ fn Rig.finish_road(edit self, edit turn: Turn, road: Road, traffic: Int) -> Bool
 }
 
 fn Rig.recover(edit self, edit turn: Turn, yard: Place, miles: Int) {
+  proved require @log.activity is not :parked(_, _)
+
   @begin(edit turn, :towed(yard), turn.now + wrecker_wait + miles)
   @add_payment(edit turn, :recovery(miles), -(recovery_fee + tow_per_mile * miles))
 

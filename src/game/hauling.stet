@@ -55,6 +55,8 @@ fn Rig.deliver(edit self, edit turn: Turn) -> Progress {
 
 // Returns true if the rig is at the dock and it's open. Otherwise it has begun what comes first.
 fn Rig.reach_dock(edit self, edit turn: Turn, window: Window, id: LoadId) -> Bool {
+  claim if result { not @log.is_parked_out_of_time(turn.now) }
+
   if not @head_for(edit turn, window.place) { return false }
   if turn.now >= window.opens { return true }
 
@@ -69,6 +71,8 @@ fn Rig.reach_dock(edit self, edit turn: Turn, window: Window, id: LoadId) -> Boo
 
 // Dock work can't be called off, so its step leaves the route as it starts.
 fn Rig.work_dock(edit self, edit turn: Turn, work: Activity) {
+  proved require not @log.is_parked_out_of_time(turn.now)
+
   @route.remove(0)
   @begin(edit turn, work, turn.now + delays.dock_minutes(turn.luck, @place(), turn.now))
 }

@@ -73,6 +73,11 @@ pub fn Logbook.hours_at(self, now: Minute) -> Hours {
     result.shift == @hours_before.shift + now - @since and result.rested == 0
   }
 
+  // A shift that has begun runs on through a short rest.
+  claim if @hours_before.shift > 0 and @hours_before.rested + now - @since < 600 {
+    result.shift == @hours_before.shift + now - @since
+  }
+
   claim if result.driven_today < @hours_before.driven_today or result.shift < @hours_before.shift {
     @activity is :parked(_, _) and @hours_before.rested + now - @since >= 600
   }
@@ -89,12 +94,21 @@ pub fn Logbook.open_entry(self, now: Minute) -> Entry {
   Entry { from: @since, to: now, activity: @activity }
 }
 
+pub spec fn Logbook.is_parked_out_of_time(self, now: Minute) -> Bool {
+  @activity is :parked(_, _)
+    and @since <= now <= (@until else now)
+    and @hours_at(now).driving_left() == 0
+}
+
 // Turns to an activity, and returns the line that this finishes, if any. If it's the activity
 // that's already open, only its end changes. A drive is cut short where the driver's time runs out.
 pub fn Logbook.begin(edit self, activity: Activity, now: Minute, until: Minute?) -> Entry? {
   require @since <= now <= (@until else now)
   require if until is some(end) { now < end }
   require if activity is :driving(_, _) { until is not none and @hours_at(now).driving_left() > 0 }
+
+  // A parked driver never leaves for a road or a dock with no time left to drive.
+  proved require activity is :parked(_, _) or not @is_parked_out_of_time(now)
 
   // No minute is lost, logged twice, or logged as something that it wasn't.
   claim @activity == activity

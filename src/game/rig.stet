@@ -105,6 +105,8 @@ fn Rig.finish_step(edit self) -> Progress {
 
 // Every change of activity goes through here, so that a rig can't keep a space that it has left.
 fn Rig.begin(edit self, edit turn: Turn, activity: Activity, until: Minute?) {
+  proved require activity is :parked(_, _) or not @log.is_parked_out_of_time(turn.now)
+
   if @log.activity is :parked(_, :lot) and activity != @log.activity { turn.lot.release_rig() }
   if @log.begin(activity, turn.now, until) is some(entry) { turn.entries.push(entry) }
   if activity is not :driving(_, _) { @buy_fuel(edit turn) }

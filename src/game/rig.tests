@@ -362,3 +362,94 @@ test "with no time left, a step to where the rig is parked waits only in the yar
   expect trip.rig.route.is_empty() == (berth is not :yard)
   expect trip.rig.log.activity == :parked(:marrow_city, berth) and trip.rig.log.until == tuesday(6)
 }
+
+type Limit = day | shift | week
+
+// A rig that's parked in its dock's town, with `spare` minutes left of one limit. Its orders come,
+// and its window opens, so many minutes after it parks. The window then stays `open_for` a while.
+data Layover {
+  berth: Berth,
+  limit: Limit,
+  spare: Spare,
+  is_pickup: Bool,
+  ordered: Delay,
+  opens: Delay,
+  open_for: Delay,
+}
+
+type Spare = Int where 0 <= it <= 100
+type Delay = Int where 0 <= it <= 2100
+
+fn Layover.used(self) -> Used {
+  match @limit {
+    :day => Used { today: 660 - @spare, week: 660 - @spare }
+    :shift => Used { shift: 840 - @spare }
+    :week => Used { week: 3600 - @spare }
+  }
+}
+
+// The minutes from parking until the window is open and the driver has time, by NOTES.md's rules.
+fn Layover.wait(self) -> Int {
+  used = @used()
+  var rested = max(@ordered, @opens)
+  while (rested < 600 and (used.today == 660 or used.shift + rested >= 840))
+      or (rested < 2040 and used.week == 3600) {
+    rested += 1
+  }
+
+  rested
+}
+
+fn Layover.check(self) {
+  var trip = parked_in_town(@berth, @used())
+  (opens, closes) = (monday(20, @opens), monday(20, max(@ordered, @opens) + @open_for))
+  if @is_pickup { trip.book_from_town(opens, closes) } else { trip.carry_to_town(opens, closes) }
+  trip.order([:rest(Rest { at: :marrow_city, hours: 48 })])
+  trip.run_until(monday(20, @ordered))
+
+  steps: List<Step> = if @is_pickup { haul } else { [:deliver(7)] }
+  (expected, paid_before) = (Forecast(trip.rig, steps, trip.turn.now), trip.turn.payments.size)
+  written_before = trip.turn.entries.size
+  trip.follow(steps)
+
+  // They rest without a break or a charge, and in their own berth for as long as anyone may.
+  leaves = monday(20, @wait())
+  held = min(@wait(), 2040)
+  if held > 0 {
+    first = trip.turn.entries.first() else trip.rig.log.open_entry(trip.turn.now)
+    expect first.activity == :parked(:marrow_city, @berth) and first.to >= monday(20, held)
+  }
+
+  expect trip.money().filter(((at, _)) => at < leaves or at == monday(20))
+    == if @berth is :ramp { [(monday(20), -250)] } else { [] }
+
+  first_work = trip.turn.entries.first_where(it => it.activity is not :parked(_, _))
+  if @is_pickup and leaves > closes {
+    expect first_work is none and trip.money().last() == (leaves, -150)
+  } else {
+    activity = if @is_pickup { loading } else { unloading }
+    expect first_work == Entry { from: leaves, to: leaves + 75, activity }
+  }
+
+  // The forecast can't know that the lot is full, which matters again only after the dock.
+  expect expected.entries.map(((entry, _)) => entry).filter(it => it.from <= leaves)
+    == trip.turn.entries[written_before..].filter(it => it.from <= leaves)
+  expect expected.payments
+    == trip.turn.payments[paid_before..].filter(it => it.reason is not :ticket)
+}
+
+test "a parked driver leaves for the dock as soon as it's open and they have time" (stop: Layover) {
+  stop.check()
+}
+
+test "that holds at the edge of each limit, in each berth and for both kinds of dock" {
+  Layover {
+    berth: each(Berth.all),
+    limit: each(Limit.all),
+    spare: each(0, 1),
+    is_pickup: each(true, false),
+    ordered: 0,
+    opens: each(0, 1, 599, 600, 2039, 2040, 2041),
+    open_for: each(0, 2100),
+  }.check()
+}
