@@ -14,6 +14,7 @@
 5. A load that I've booked is mine alone, and my balance is the sum of what I was paid and charged.
 6. The game comes out the same whether or not I'm watching, and even if the server was down.
 7. Nobody else can give my rig orders, or read my route or my records.
+8. My parked driver never leaves for a road or a dock with no time left to drive.
 
 ## Other rules
 
@@ -26,9 +27,10 @@ Parking
 
 Hours
 - Waiting at a dock, loading, unloading and being towed are work. Work may go on past the 14 hours, and a short rest doesn't pause them.
-- A rig that's parked in its dock's town stays parked until the window opens.
+- A rig that's parked in its dock's town stays parked until the window is open and the driver has time to drive, even if that misses the pickup or makes the delivery late. A driver who hasn't parked works the dock with or without time left.
 - A rest's `hours` include what the driver has already rested there, so sending the same route again changes nothing.
-- A parked driver with no time left stays parked until they have some. One with a minute left sets off.
+- A parked driver with no time left keeps their berth and their unbroken rest until they have some, with no second ticket. What counts is the minute that they would leave, and one with a minute left sets off.
+- A `go` or `rest` to where the rig is parked needs no time left, except in the yard, where it waits for some.
 - A wrecker takes 90 minutes, and a minute a mile to the yard at the nearer end of the road. The driver rests there until they may drive, and then goes on with the route. If they were heading for a rest, they take it there.
 - A driver who has to leave a dock or a full lot with no time left is recovered on the spot.
 
@@ -36,7 +38,7 @@ Routes and loads
 - New orders wake a parked or waiting rig at once. Any other first finishes its road, its dock work or its tow.
 - A route is refused if its loads are in an impossible order, but not for being late or short of hours. It has at most 100 steps, and a rest lasts at most a year.
 - A load is posted every 15 minutes, however many play, and stays on the board until it's booked or its pickup closes. Reaching a dock in the minute that it closes is on time.
-- A missed pickup is charged at the rig's next stop or junction while that step is in progress, and both of the load's steps are dropped. A booked load that's on no route stays booked until it's canceled.
+- A missed pickup is charged at the rig's next stop or junction while that step is in progress, or when its parked driver would have left, and both of the load's steps are dropped. A booked load that's on no route stays booked until it's canceled.
 - A canceled load goes back on the board, but not for the rig that canceled it. A load in the trailer can't be canceled.
 - A balance starts at 0 and may go below it. Fuel is charged at each stop.
 

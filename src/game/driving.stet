@@ -6,13 +6,13 @@ const recovery_fee = 750
 const tow_per_mile = 5
 const wrecker_wait = 90
 
-// Returns true if the rig is at `goal` and ready for work. Otherwise it has begun what comes first.
+// Returns true if the rig can take its step at `goal`. Otherwise it has begun what comes first.
 fn Rig.head_for(edit self, edit turn: Turn, goal: Place) -> Bool {
   driver = @log.hours_at(turn.now)
   is_out_of_time = driver.driving_left() == 0
   is_there = @place() == goal
 
-  // A recovered rig stays in the yard even if its dock is next door, or it would be stranded again.
+  // In the yard, a driver with no time left takes no step at all, even one to where they are.
   if is_out_of_time and @log.activity is :parked(_, berth) and (berth is :yard or not is_there) {
     @stay_parked(edit turn, turn.now + driver.rest_needed())
   } else if is_there {

@@ -53,14 +53,19 @@ fn Rig.deliver(edit self, edit turn: Turn) -> Progress {
   :busy
 }
 
-// Returns true if the rig is at the dock and it's open. Otherwise it has begun what comes first.
+// Returns true if the rig can start work at the dock now. Otherwise it has begun what comes first.
 fn Rig.reach_dock(edit self, edit turn: Turn, window: Window, id: LoadId) -> Bool {
   claim if result { not @log.is_parked_out_of_time(turn.now) }
 
   if not @head_for(edit turn, window.place) { return false }
-  if turn.now >= window.opens { return true }
 
-  if @log.activity is :parked(_, _) {
+  driver = @log.hours_at(turn.now)
+  is_parked = @log.activity is :parked(_, _)
+  if is_parked and driver.driving_left() == 0 {
+    @stay_parked(edit turn, turn.now + driver.rest_needed())
+  } else if turn.now >= window.opens {
+    return true
+  } else if is_parked {
     @stay_parked(edit turn, window.opens)
   } else {
     @begin(edit turn, :waiting(window.place, id), window.opens)
