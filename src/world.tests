@@ -1,4 +1,5 @@
 import ./fixtures { new_game, order, play_until, real_time, rig_of }
+import ./game/delays
 import ./game/logbook { Berth }
 import ./game/route { Rest, Step }
 
@@ -79,4 +80,31 @@ test "catching up in batches gives the same game, even if one ends partway throu
   most_turns = each(1, 2, 7)
   while not advance(edit batched, real_time(3000), most_turns) {}
   expect batched.entries.all().to_list() == whole.entries.all().to_list()
+}
+
+// Sends a rig to `from`, and on from there so that it reaches Marrow City at `arrival`.
+fn arrive_from(edit state: State, owner: Str, from: Place, arrival: Minute) {
+  road = atlas.next_road(from, :marrow_city)
+  var leaves = arrival
+  while leaves + road.miles + delays.traffic_minutes(state.game().luck, road, leaves) > arrival {
+    leaves -= 1
+  }
+
+  nap = Rest { at: from, hours: 1, until: clock.stamp(leaves) }
+  order(edit state, owner, [Step.rest(nap)] + sleep_in_town)
+}
+
+test "of two rigs that arrive in one minute, the one that began its last road first is ahead" {
+  (far, near) = each(("c", "d"), ("d", "c"))
+  var state = new_game(owners[..4])
+  play_until(edit state, 540)
+  for owner in owners[..2] { order(edit state, owner, sleep_in_town) }
+  arrive_from(edit state, near, :twin_silos, 900)
+  arrive_from(edit state, far, :big_als, 900)
+
+  play_until(edit state, 899)
+  expect rig_of(state, far).log.since < rig_of(state, near).log.since
+  play_until(edit state, 900)
+  expect rig_of(state, far).log.activity == :parked(:marrow_city, :lot)
+  expect rig_of(state, near).log.activity == :parked(:marrow_city, :ramp)
 }

@@ -51,6 +51,21 @@ pub fn Rig.next_turn(self) -> (Minute, Int, Minute)? {
   (try @log.until, if @log.activity is :parked(_, _) { 0 } else { 1 }, @log.since)
 }
 
+// That order is the one in NOTES.md, for any two rigs.
+pub proof fn turns_go_by_arrival(one: Rig, other: Rig) {
+  claim (one.next_turn() is none) == (one.log.until is none)
+  claim if one.next_turn() is some(first) and other.next_turn() is some(second) {
+    (first < second) == is_ahead(one.log, other.log)
+  }
+}
+
+spec fn is_ahead(one: Logbook, other: Logbook) -> Bool {
+  (due, other_due) = (one.until else 0, other.until else 0)
+  if due != other_due { return due < other_due }
+  is_parked = one.activity is :parked(_, _)
+  if is_parked != (other.activity is :parked(_, _)) { is_parked } else { one.since < other.since }
+}
+
 // Ends the present activity, whose time has come, and begins the next.
 pub fn Rig.take_turn(edit self, edit turn: Turn) {
   require @log.until == turn.now
