@@ -54,14 +54,17 @@ fn advance(edit state: State, now: Moment, most_turns: Int) -> Bool {
 
     minute = next.log.until else panic("a rig with a turn to take has a time for it")
     state.set_game(Game { ..game, minute })
-    change_rig(edit state, owner, (rig, turn) => rig.take_turn(edit turn))
+
+    // A parked rig leaves before the passing trucks of its minute arrive.
+    crowd_until = if next.log.activity is :parked(_, _) { minute - 1 } else { minute }
+    change_rig(edit state, owner, crowd_until, (rig, turn) => rig.take_turn(edit turn))
   }
 
   false
 }
 
 pub fn set_route(edit state: State, owner: Str, steps: [Step]) {
-  change_rig(edit state, owner, (rig, turn) => rig.set_route(edit turn, steps))
+  give_order(edit state, owner, (rig, turn) => rig.set_route(edit turn, steps))
 }
 
 pub fn board(state: State) -> List<Load> {
@@ -72,21 +75,32 @@ pub fn board(state: State) -> List<Load> {
 pub fn book(edit state: State, owner: Str, id: LoadId) -> Load {
   on_offer = board(state)
   load = on_offer.first_where(it => it.id == id) else fail BookingRefusal.not_on_board
-  change_rig(edit state, owner, (rig, _) => rig.book(load))
+  give_order(edit state, owner, (rig, _) => rig.book(load))
   state.bookings.insert(id, state.game().minute)
   load
 }
 
 pub fn cancel(edit state: State, owner: Str, id: LoadId) {
-  change_rig(edit state, owner, (rig, turn) => rig.cancel(edit turn, id))
+  give_order(edit state, owner, (rig, turn) => rig.cancel(edit turn, id))
   state.bookings.remove(id)
 }
 
-// Gives a rig a turn at the game's present minute, and saves all that comes of it.
-fn change_rig<E>(edit state: State, owner: Str, act: fn(edit Rig, edit Turn) fails E) {
+// An order comes after all else that happens in its minute.
+fn give_order<E>(edit state: State, owner: Str, act: fn(edit Rig, edit Turn) fails E) {
+  change_rig(edit state, owner, state.game().minute, act)
+}
+
+// Gives a rig a turn at the game's present minute, and saves all that comes of it. The passing
+// trucks that arrive through `crowd_until` are ahead of it.
+fn change_rig<E>(
+  edit state: State,
+  owner: Str,
+  crowd_until: Minute,
+  act: fn(edit Rig, edit Turn) fails E,
+) {
   var rig = state.rigs.get(owner) else panic("the caller has found the rig")
   (game, place) = (state.game(), rig.place())
-  var turn = Turn { now: game.minute, luck: game.luck, lot: lot_now(state, place) }
+  var turn = Turn { now: game.minute, luck: game.luck, lot: lot_at(state, place, crowd_until) }
   act(edit rig, edit turn)
 
   state.rigs.put(owner, rig)
@@ -100,11 +114,14 @@ fn append<Row: Copy + Owned>(edit history: History<Row>, owner: Str, rows: [Row]
   for row in rows { history.insert((owner, history.count_under(owner)), row) }
 }
 
+pub fn lot_now(state: State, place: Place) -> Lot { lot_at(state, place, state.game().minute) }
+
 // A stored lot is as the last rig left it, so this adds the passing trucks since then.
-pub fn lot_now(state: State, place: Place) -> Lot {
-  game = state.game()
+fn lot_at(state: State, place: Place, minute: Minute) -> Lot {
   var lot = state.lots.get(place.name) else Lot(place.spaces)
-  crowd.catch_up(edit lot, game.luck, place, game.minute)
+
+  // An older release may have saved it partway through the next minute.
+  crowd.catch_up(edit lot, state.game().luck, place, max(minute, lot.now))
   lot
 }
 

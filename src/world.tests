@@ -108,3 +108,16 @@ test "of two rigs that arrive in one minute, the one that began its last road fi
   expect rig_of(state, far).log.activity == :parked(:marrow_city, :lot)
   expect rig_of(state, near).log.activity == :parked(:marrow_city, :ramp)
 }
+
+test "a rig whose rest is over leaves before that minute's passing trucks arrive" {
+  var state = new_game(owners[..3])
+  play_until(edit state, 540)
+  arrival = crowd.arrivals(state.game().luck, :marrow_city, 720)[0]
+  late = each(0, 1)
+  for owner in owners[..2] { order(edit state, owner, sleep_in_town) }
+  nap = Rest { at: :marrow_city, hours: 1, until: clock.stamp(arrival + late) }
+  order(edit state, "c", [:rest(nap), :go(:juniper)])
+
+  play_until(edit state, arrival + 1)
+  expect lot_now(state, :marrow_city).passing == if late == 0 { [arrival + 600] } else { [] }
+}
