@@ -20,6 +20,11 @@ import ./game/luck { Luck }
 import ./state { database }
 import ./world
 
+// Whichever route gives an order, it has first caught the game up, in the same change.
+claim before world.give_order(_, _, _) inside saved_state.Database.write {
+  world.catch_up returned _
+}
+
 fn add_routes(edit router: http.Router<Text>) {
   accounts.add_routes(edit router)
   highway.add_routes(edit router)

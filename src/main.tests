@@ -284,6 +284,78 @@ test "whatever fails, acknowledged orders are kept, and nothing is charged twice
   })
 }
 
+// Each request that changes a rig.
+type Order = create | set_route | book | cancel
+
+// Ann has a rig and has booked `held`, Bo has no rig yet, and `on_offer` is on the board.
+data Players { ann: TestClient, bo: TestClient, held: Int, on_offer: Int }
+
+fn Players.new() -> Players {
+  (ann, bo) = (sign_up("ann"), sign_up("bo"))
+  _ = add_rig(ann, "Mule")
+  held = book(ann, newest_load()).int_at("id")
+  Players { ann, bo, held, on_offer: newest_load() }
+}
+
+fn Players.send(self, order: Order) -> Reply {
+  match order {
+    :create => add_rig(@bo, "Dozer")
+    :set_route => @ann.put("/rig/route", night_in_town)
+    :book => book(@ann, @on_offer)
+    :cancel => @ann.delete("/rig/loads/{@held}")
+  }
+}
+
+test "an order takes effect now, even if the game's own tick hasn't come yet" with scenarios {
+  order = each(Order.all)
+  with_server(() => {
+    players = Players()
+    wait(3s)
+    move_clock(day)
+    expect anonymous().get("/lots").text_at("now") == "2027-03-01T09:00:00Z"
+
+    (reply, now) = (players.send(order), "2027-03-02T09:00:00Z")
+    match order {
+      :create | :set_route => expect reply.text_at("doing.from") == now
+      :book => expect reply.text_at("error") == "not_on_board"  // Its pickup has closed.
+      :cancel => expect players.ann.get("/rig/earnings").text_at("payments.0.at") == now
+    }
+  })
+}
+
+// Moves the clock so far that catching up takes more turns than the server plays in one change.
+fn fall_far_behind() {
+  laps = `{"go":"port_ansel"},{"go":"cinder_bay"},`.repeat(20)
+  for trucker in ["cy", "di", "ed"].map(sign_up) {
+    _ = add_rig(trucker, "Roamer")
+    expect trucker.put("/rig/route", `{"route":[` + laps + `{"go":"juniper"}]}`).status() == 200
+  }
+
+  wait(3s)
+  move_clock(day * 25)
+}
+
+test "an order is refused until the game has caught up, and reads show how far it has got"
+    with scenarios {
+  order = each(Order.all)
+  with_server(() => {
+    players = Players()
+    fall_far_behind()
+    before = players.ann.get("/rig")
+    refusal = players.send(order)
+    expect refusal.status() == 503 and refusal.text_at("error") == "catching_up"
+    expect players.ann.get("/rig").body == before.body and players.bo.get("/rig").status() == 404
+
+    wait(3s)
+    expect players.send(order).status() == match order {
+      :create => 201
+      :set_route => 200
+      :book => 409
+      :cancel => 204
+    }
+  })
+}
+
 test "a player who leaves gives back their space and their booked loads" with scenarios {
   with_server(() => {
     ann = sign_up("ann")
