@@ -4,7 +4,8 @@ import tasks
 import server/access_test { Customer }
 import server/request_search
 import server/scenarios {
-  Reply, TestClient, anonymous, as_user, becomes_true, day, kill, move_clock, start, wait,
+  Reply, TestClient, anonymous, as_user, becomes_true, day, kill, move_clock, start, stored_rows,
+  wait,
 }
 
 fn with_server(scenario: fn()) { scenarios.run(main, scenario) }
@@ -326,7 +327,7 @@ test "an order takes effect now, even if the game's own tick hasn't come yet" wi
 // Moves the clock so far that catching up takes more turns than the server plays in one change.
 fn fall_far_behind() {
   laps = `{"go":"port_ansel"},{"go":"cinder_bay"},`.repeat(20)
-  for trucker in ["cy", "di", "ed"].map(sign_up) {
+  for trucker in ["ed", "flo", "gus"].map(sign_up) {
     _ = add_rig(trucker, "Roamer")
     expect trucker.put("/rig/route", `{"route":[` + laps + `{"go":"juniper"}]}`).status() == 200
   }
@@ -366,5 +367,49 @@ test "a player who leaves gives back their space and their booked loads" with sc
     expect ann.call("DELETE", "/me", `{"password":"ann password"}`).status() == 204
     expect becomes_true(10s, () => newest_load() == load)
     expect anonymous().get("/lots").int_at("lots.2.free") == 3
+  })
+}
+
+fn leave(player: TestClient, name: Str) -> Reply {
+  player.call("DELETE", "/me", json.object().put("password", "{name} password").finish())
+}
+
+// Ann, Bo and Cy take the three spaces in Marrow City. Di gets there at about 13:20.
+fn fill_the_city() -> (TestClient, TestClient) {
+  players = ["ann", "bo", "cy", "di"].map(sign_up)
+  for player in players { _ = add_rig(player, "Mule") }
+  for player in players[..3] { _ = player.put("/rig/route", night_in_town) }
+  wait(2h, jumps: 4)
+  _ = players[3].put("/rig/route", `{"route":[{"go":"marrow_city"}]}`)
+  wait(1h, jumps: 2)
+  (players[0], players[3])
+}
+
+test "a player who leaves doesn't free their space in the game's past" with scenarios {
+  (is_far_behind, crashes) = (each(false, true), each(false, true))
+  with_server(() => {
+    (ann, di) = fill_the_city()
+    if is_far_behind { fall_far_behind() } else { move_clock(3h) }
+    expect leave(ann, "ann").status() == 204
+    if crashes {
+      kill()
+      start([])
+    }
+
+    wait(10s)
+    expect di.get("/rig/nights").text_at("nights.0.berth") == "ramp"
+    expect stored_rows("rigs").size == if is_far_behind { 6 } else { 3 }
+  })
+}
+
+test "nor do they hold it through an outage that begins as they leave" with scenarios {
+  with_server(() => {
+    (ann, di) = fill_the_city()
+    expect leave(ann, "ann").status() == 204
+    kill()
+    move_clock(3h)
+    start([])
+    wait(10s)
+    expect di.get("/rig").text_at("doing.remark") == "Parked in the lot at Marrow City."
   })
 }

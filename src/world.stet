@@ -126,14 +126,18 @@ fn lot_at(state: State, place: Place, minute: Minute) -> Lot {
 }
 
 // Deletes the rig of a player who has left, and a batch of their history. Returns whether there may
-// be more.
-pub fn remove_player(edit state: State, owner: Str) -> Bool {
+// be more. The rig stays until the game has caught up, so that its space isn't freed in the past.
+pub fn remove_player(edit state: State, owner: Str, now: Moment) -> Bool {
   // A new table won't compile until it's listed here.
   State { games: _, rigs: _, lots: _, bookings: _, entries: _, payments: _, nights: _ } = state
 
+  if state.rigs.has(owner) and not advance(edit state, now, batch_size) { return true }
+
   if state.rigs.get(owner) is some(rig) {
     if rig.log.activity is :parked(place, :lot) {
-      _ = state.lots.update(place.name, lot => lot.release_rig())
+      var lot = lot_now(state, place)
+      lot.release_rig()
+      state.lots.put(place.name, lot)
     }
 
     for load in rig.booked { state.bookings.remove(load.id) }

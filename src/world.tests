@@ -65,7 +65,7 @@ test "a player who leaves gives up their space and their records, and nobody els
   play_until(edit state, 600)
   for owner in ["a", "b"] { order(edit state, owner, sleep_in_town) }
   play_until(edit state, 900)
-  while remove_player(edit state, "a") {}
+  while remove_player(edit state, "a", real_time(900)) {}
 
   expect state.rigs.all().keys() == ["b"] and lot_now(state, :marrow_city).rigs == 1
   expect state.entries.size() == 3 and state.entries.count_under("b") == 3
@@ -120,4 +120,22 @@ test "a rig whose rest is over leaves before that minute's passing trucks arrive
 
   play_until(edit state, arrival + 1)
   expect lot_now(state, :marrow_city).passing == if late == 0 { [arrival + 600] } else { [] }
+}
+
+test "a passing truck that found a lot full doesn't get the space of a player who leaves later" {
+  var state = new_game(owners[..3])
+  play_until(edit state, 700)
+  for owner in owners[..3] { order(edit state, owner, sleep_in_town) }
+  turned_away = crowd.arrivals(state.game().luck, :marrow_city, 720)[0]
+  while remove_player(edit state, "a", real_time(turned_away)) {}
+  expect lot_now(state, :marrow_city).free_spaces() == 1
+}
+
+test "a load that was picked up before its player left stays off the board" {
+  var state = new_game(["a"])
+  load = board(state).max_by(it => it.pickup.closes) else panic("the board has loads")
+  _ = book(edit state, "a", load.id)
+  order(edit state, "a", [:pick_up(load.id)])
+  while remove_player(edit state, "a", real_time(load.pickup.closes)) {}
+  expect state.rigs.size() == 0 and state.bookings.has(load.id)
 }

@@ -20,7 +20,7 @@ pub fn add_routes(edit router: http.Router<Text>) {
     members.clean_up_removed(
       operator,
       database,
-      (state, _, owner) => world.remove_player(edit state, owner),
+      (state, tx, owner) => world.remove_player(edit state, owner, tx.now),
     )
   })
 }
@@ -42,5 +42,14 @@ fn log_out(caller: SignedIn<Text>, request: Request) -> Response {
 // Ten minutes after logging in, a member has to send their password to do this.
 fn leave(caller: SignedIn<Text>, request: Request) -> Response {
   password = account.password_if_sent(request)
-  members.delete_account(request, caller, password, database, password_grace: 600s)
+  members.confirm_caller(request, caller, password, database, grace: 600s)
+  database.write(request, caller, (state, tx) => {
+    tx.allow_when_full()
+    members.remove_account(edit tx, tx.user_id, members.as_self(), database)
+
+    // The rig goes in the same change, or it would play on through an outage that began now. The
+    // background task does whatever is left.
+    _ = world.remove_player(edit state, tx.user_id, tx.now)
+    http.empty(204)
+  })
 }
