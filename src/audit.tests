@@ -3,7 +3,7 @@
 // spaces.
 import random
 import server/saved_state
-import ./fixtures { new_game, order, play_until, rig_of }
+import ./fixtures { new_game, order, play_until, real_time, rig_of }
 import ./game/atlas { Place }
 import ./game/crowd
 import ./game/logbook { Entry }
@@ -63,7 +63,7 @@ fn play_season(seed: Int, stride: Int) -> Season {
       season.late_exits.push(LateExit { place, arrived: was.since, left: now })
     }
 
-    var tx = saved_state.fake_tx("", Moment.epoch())
+    var tx = saved_state.fake_tx(owner, real_time(now))
     saved_state.run_rules(before, season.state, edit tx)
     expect tx.broken_rule is none
   }

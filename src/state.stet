@@ -13,6 +13,8 @@ import ./game/rig { Rig }
 // `minute` is how far the game has been played, which trails the clock after an outage.
 pub data Game { luck: Luck, clock: GameClock, minute: Minute, next_tick: Moment }
 
+pub fn Game.is_current(self, now: Moment) -> Bool { @minute >= @clock.minute_at(now) }
+
 pub data GameIndexes { next_tick: store.Due }
 
 pub GameIndexes is store.Indexes<Int, Game> {
@@ -74,6 +76,20 @@ pub State is saved_state.Stored {
     goes_forward = games.all_old_rows(before.games, was => after.game().minute >= was.minute)
     tx.guard_rule("game time never goes back", goes_forward)
 
+    by_its_owner = all_orders(before, after, owner => owner == tx.user_id)
+    kept_by_its_owner = tx.keeps_rule("only its owner changes a rig between turns", by_its_owner)
+    proved require kept_by_its_owner
+
+    in_the_present = all_orders(before, after, _ => after.game().is_current(tx.now))
+    kept_in_the_present = tx.keeps_rule("no order takes effect in the game's past", in_the_present)
+    proved require kept_in_the_present
+
+    after_all_turns = all_orders(before, after, _ => {
+      rigs.all_by(it => it.next_turn).through(after.game().minute).count() == 0
+    })
+
+    tx.guard_rule("no order goes ahead of a turn that has come", after_all_turns)
+
     in_order = lots.all_new_values(
       before.lots,
       lot => lot.now,
@@ -110,6 +126,17 @@ pub State is saved_state.Stored {
       .all(owner => balance_adds_up(before, after, owner))
     tx.guard_rule("a balance is the sum of its payments", money_adds_up)
   }
+}
+
+// Tests the owner of each rig that was added or removed, or that changed before its turn came.
+fn all_orders(before: State, after: State, is_allowed: fn(Text) -> Bool) -> Bool {
+  after.rigs.all_changes(before.rigs, (owner, old_rig, new_rig) => {
+    (new_rig is not none and was_due(old_rig, after.game().minute)) or is_allowed(owner)
+  })
+}
+
+pub fn was_due(rig: Rig?, minute: Minute) -> Bool {
+  rig is some(was) and was.log.until is some(due) and due <= minute
 }
 
 fn is_kept<Row: Copy + Owned + Equal>(

@@ -10,7 +10,7 @@ import ./game/lot { Lot }
 import ./game/luck { Luck }
 import ./game/rig { BookingRefusal, Rig, Turn }
 import ./game/route { Step }
-import ./state { Game, History, State }
+import ./state { Game, History, State, was_due }
 
 // Other writers wait for a change, so long work is split into changes of about this many rows.
 const batch_size = 500
@@ -41,11 +41,18 @@ pub fn catch_up(edit state: State, now: Moment) {
 
 // Plays the game up to `now`, and returns false if that needs more than `most_turns`.
 fn advance(edit state: State, now: Moment, most_turns: Int) -> Bool {
+  claim state.has_game() and only_turns_were_taken(old state, state)
+  claim if result { state.game().is_current(now) }
+
   game = state.game()
 
   // If the machine's clock is set back, the game waits for it.
   goal = max(game.minute, game.clock.minute_at(now))
   for _ in 0..most_turns {
+    invariant state.has_game()
+      and only_turns_were_taken(old state, state)
+      and state.game().minute <= goal
+
     due = state.rigs.all_by(it => it.next_turn).through(goal).limit(1).to_list()
     [(owner, next)] = due else {
       state.set_game(Game { ..game, minute: goal })
@@ -53,6 +60,7 @@ fn advance(edit state: State, now: Moment, most_turns: Int) -> Bool {
     }
 
     minute = next.log.until else panic("a rig with a turn to take has a time for it")
+    if not (state.game().minute <= minute <= goal) { panic("turns come in order") }
     state.set_game(Game { ..game, minute })
 
     // A parked rig leaves before the passing trucks of its minute arrive.
@@ -61,6 +69,14 @@ fn advance(edit state: State, now: Moment, most_turns: Int) -> Bool {
   }
 
   false
+}
+
+spec fn only_turns_were_taken(before: State, after: State) -> Bool {
+  every owner: Text {
+    identical(after.rigs.row(owner), before.rigs.row(owner))
+      or (after.rigs.row(owner) is not none
+        and was_due(before.rigs.row(owner), after.game().minute))
+  }
 }
 
 pub fn set_route(edit state: State, owner: Str, steps: [Step]) {
@@ -98,6 +114,9 @@ fn change_rig<E>(
   crowd_until: Minute,
   act: fn(edit Rig, edit Turn) fails E,
 ) {
+  claim identical(state.games, old state.games) and identical(state.bookings, old state.bookings)
+  claim state.rigs.differs_only_at(old state.rigs, owner) and state.rigs.has(owner)
+
   var rig = state.rigs.get(owner) else panic("the caller has found the rig")
   (game, place) = (state.game(), rig.place())
   var turn = Turn { now: game.minute, luck: game.luck, lot: lot_at(state, place, crowd_until) }

@@ -20,7 +20,7 @@ pub fn add_routes(edit router: http.Router<Text>) {
     members.clean_up_removed(
       operator,
       database,
-      (state, tx, owner) => world.remove_player(edit state, owner, tx.now),
+      (state, tx, _) => world.remove_player(edit state, tx.user_id, tx.now),
     )
   })
 }

@@ -31,7 +31,7 @@ data Booking is Json { id: LoadId }
 
 fn book(caller: SignedIn<Text>, request: Request, booking: Booking) -> Response {
   database.write(request, caller, (state, tx) => {
-    owner = access.rig_owner(state, caller)
+    owner = access.rig_to_order(state, tx)
     world.catch_up(edit state, tx.now)
     load = world.book(edit state, owner, booking.id) catch reason { fail refusal(reason) }
     Created(LoadView(load)).respond()
@@ -40,7 +40,7 @@ fn book(caller: SignedIn<Text>, request: Request, booking: Booking) -> Response 
 
 fn cancel(caller: SignedIn<Text>, request: Request, id: LoadId) -> Response {
   database.write(request, caller, (state, tx) => {
-    owner = access.rig_owner(state, caller)
+    owner = access.rig_to_order(state, tx)
     world.catch_up(edit state, tx.now)
     world.cancel(edit state, owner, id) catch reason { fail refusal(reason) }
     http.empty(204)

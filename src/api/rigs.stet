@@ -56,14 +56,14 @@ data NewRig is Json { name: RigName }
 
 fn create(caller: SignedIn<Text>, request: Request, new: NewRig) -> Response {
   database.write(request, caller, (state, tx) => {
-    if state.rigs.has(caller.id) {
+    if state.rigs.has(tx.user_id) {
       fail error.conflict("You already run a rig.", code: "has_rig")
     }
 
     world.catch_up(edit state, tx.now)
     now = state.game().minute
     own = Rig(new.name, now)
-    state.rigs.insert(caller.id, own)
+    state.rigs.insert(tx.user_id, own)
     Created(RigView(own, now)).respond()
   })
 }
@@ -77,7 +77,7 @@ data Orders is Json { route: Steps }
 
 fn set_route(caller: SignedIn<Text>, request: Request, orders: Orders) -> Response {
   database.write(request, caller, (state, tx) => {
-    owner = access.rig_owner(state, caller)
+    owner = access.rig_to_order(state, tx)
     world.catch_up(edit state, tx.now)
     world.set_route(edit state, owner, orders.route) catch bad { fail refusal(bad) }
     http.json_of(200, RigView(access.own_rig(state, caller), state.game().minute))
