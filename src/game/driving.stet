@@ -35,20 +35,21 @@ pub fn miles_covered(road: Road, traffic: Int, minutes: Int) -> Int {
 
 // Returns whether the rig reached the road's end. If it didn't, it's towed to the nearer one.
 fn Rig.finish_road(edit self, edit turn: Turn, road: Road, traffic: Int) -> Bool {
-  proved require @log.activity is :driving(_, _)
+  proved require @log.activity == :driving(road, traffic) and @log.until == turn.now
 
-  behind = miles_covered(road, traffic, turn.now - @log.since)
+  minutes = turn.now - @log.since
+  behind = miles_covered(road, traffic, minutes)
   ahead = road.miles - behind
   @miles += behind
   @unbilled_miles += behind
-  if ahead == 0 { return true }
+  if minutes >= road.miles + traffic { return true }
 
   @recover(edit turn, if behind < ahead { road.from } else { road.to }, min(behind, ahead))
   false
 }
 
 fn Rig.recover(edit self, edit turn: Turn, yard: Place, miles: Int) {
-  proved require @log.activity is not :parked(_, _)
+  proved require @log.activity is not :parked(_, _) and @log.is_out_of_time(turn.now)
 
   @begin(edit turn, :towed(yard), turn.now + wrecker_wait + miles)
   @add_payment(edit turn, :recovery(miles), -(recovery_fee + tow_per_mile * miles))
@@ -64,5 +65,27 @@ fn Rig.buy_fuel(edit self, edit turn: Turn) {
   miles = replace(edit @unbilled_miles, 0)
   if miles > 0 {
     @add_payment(edit turn, :fuel(miles), -fuel_per_mile * miles)
+  }
+}
+
+spec fn is_stopped_short(log: Logbook) -> Bool {
+  log.activity is :driving(road, traffic)
+    and log.until is some(end)
+    and end - log.since < road.miles + traffic
+}
+
+spec fn is_stuck_in_yard(log: Logbook, now: Minute) -> Bool {
+  log.activity is :parked(_, :yard) and log.is_out_of_time(now)
+}
+
+spec fn recoveries(turn: Turn) -> Int { turn.payments.count(it => it.reason is :recovery(_)) }
+
+// A turn is charged one recovery if a tow begins in it, and otherwise none. A parked rig isn't
+// towed.
+spec fn pays_once_for_a_tow(was: Logbook, log: Logbook, before: Turn, after: Turn) -> Bool {
+  if log.activity is :towed(_) and log != was {
+    recoveries(after) == recoveries(before) + 1 and was.activity is not :parked(_, _) | :towed(_)
+  } else {
+    recoveries(after) == recoveries(before)
   }
 }

@@ -20,6 +20,8 @@ pub fn Rig.book(edit self, load: Load) {
 }
 
 pub fn Rig.cancel(edit self, edit turn: Turn, id: LoadId) {
+  claim pays_once_for_a_tow(old @log, @log, old turn, turn)
+
   if not @booked.any(load => load.id == id) { fail BookingRefusal.not_booked }
   @canceled.push(id)
   @canceled.retain(it => it >= freight.oldest_open_id(turn.now))
@@ -76,6 +78,7 @@ fn Rig.reach_dock(edit self, edit turn: Turn, window: Window, id: LoadId) -> Boo
 
 // Dock work can't be called off, so its step leaves the route as it starts.
 fn Rig.work_dock(edit self, edit turn: Turn, work: Activity) {
+  proved require work is :loading(_, _) | :unloading(_, _)
   proved require not @log.is_parked_out_of_time(turn.now)
 
   @route.remove(0)

@@ -94,10 +94,12 @@ pub fn Logbook.open_entry(self, now: Minute) -> Entry {
   Entry { from: @since, to: now, activity: @activity }
 }
 
+pub spec fn Logbook.is_out_of_time(self, now: Minute) -> Bool {
+  @since <= now <= (@until else now) and @hours_at(now).driving_left() == 0
+}
+
 pub spec fn Logbook.is_parked_out_of_time(self, now: Minute) -> Bool {
-  @activity is :parked(_, _)
-    and @since <= now <= (@until else now)
-    and @hours_at(now).driving_left() == 0
+  @activity is :parked(_, _) and @is_out_of_time(now)
 }
 
 // Turns to an activity, and returns the line that this finishes, if any. If it's the activity

@@ -63,6 +63,8 @@ fn Rig.park(edit self, edit turn: Turn, berth: Berth) {
 }
 
 fn Rig.stay_parked(edit self, edit turn: Turn, until: Minute) {
+  proved require @log.activity is :parked(_, _)
+
   must_leave = @log.since + longest_stay
   if @log.activity is :parked(_, :yard) or turn.now >= must_leave {
     @begin(edit turn, :parked(@place(), :yard), until)

@@ -27,6 +27,12 @@ pub type Rig {
   unbilled_miles: Int = 0,
   full_lots: List<FullLot> = [],  // since it last parked
 }
+  // A drive stops short of the road's end only in the minute that the driver's time runs out.
+  claim if @log.activity is :driving(road, traffic) and @log.until is some(end) {
+    end - @log.since >= road.miles + traffic or end - @log.since == @log.hours_before.driving_left()
+  }
+  // A driver who has any time left is never towed.
+  claim if @log.activity is :towed(_) { @log.hours_before.driving_left() == 0 }
 
 pub Rig is store.Row
 
@@ -70,6 +76,11 @@ spec fn is_ahead(one: Logbook, other: Logbook) -> Bool {
 pub fn Rig.take_turn(edit self, edit turn: Turn) {
   require @log.until == turn.now
 
+  // A rig that's stopped on the road is towed, for one recovery, and then its driver rests.
+  claim if is_stopped_short(old @log) { @log.activity is :towed(_) }
+  claim pays_once_for_a_tow(old @log, @log, old turn, turn)
+  claim if old @log.activity is :towed(_) { @log.activity is :parked(_, :yard) }
+
   match @log.activity {
     :driving(road, traffic) => if not @finish_road(edit turn, road, traffic) { return }
     :towed(_) => @park(edit turn, :yard)
@@ -81,6 +92,8 @@ pub fn Rig.take_turn(edit self, edit turn: Turn) {
 }
 
 pub fn Rig.set_route(edit self, edit turn: Turn, steps: [Step]) {
+  claim pays_once_for_a_tow(old @log, @log, old turn, turn)
+
   in_trailer = if @log.activity is :unloading(_, _) { none } else { @trailer?.id }
   route.validate(steps, @booked.map(load => load.id), in_trailer, turn.now)
   @route = steps
@@ -99,7 +112,16 @@ fn Rig.reconsider(edit self, edit turn: Turn) {
 type Progress = busy | next_step
 
 fn Rig.carry_on(edit self, edit turn: Turn) {
+  proved require @log.activity is not :towed(_)
+  claim pays_once_for_a_tow(old @log, @log, old turn, turn)
+  claim if is_stuck_in_yard(old @log, turn.now) { @log.activity is :parked(_, :yard) }
+
   while @route.first() is some(step) {
+    invariant turn.now == old turn.now
+      and @log.activity is not :towed(_)
+      and recoveries(turn) == recoveries(old turn)
+    invariant if old @log.activity is :parked(_, _) { @log == old @log }
+
     progress = match step {
       :go(place) => if @head_for(edit turn, place) { @finish_step() } else { Progress.busy }
       :pick_up(id) => @pick_up(edit turn, id)
@@ -121,6 +143,9 @@ fn Rig.finish_step(edit self) -> Progress {
 // Every change of activity goes through here, so that a rig can't keep a space that it has left.
 fn Rig.begin(edit self, edit turn: Turn, activity: Activity, until: Minute?) {
   proved require activity is :parked(_, _) or not @log.is_parked_out_of_time(turn.now)
+  proved require if activity is :towed(_) { @log.is_out_of_time(turn.now) }
+
+  proved require if activity is :driving(road, traffic) { until == turn.now + road.miles + traffic }
 
   if @log.activity is :parked(_, :lot) and activity != @log.activity { turn.lot.release_rig() }
   if @log.begin(activity, turn.now, until) is some(entry) { turn.entries.push(entry) }
