@@ -8,6 +8,9 @@ const wrecker_wait = 90
 
 // Returns true if the rig can take its step at `goal`. Otherwise it has begun what comes first.
 fn Rig.head_for(edit self, edit turn: Turn, goal: Place) -> Bool {
+  proved require @log.activity is not :towed(_)
+  claim is_accounted_for(old self, self, old turn, turn)
+
   driver = @log.hours_at(turn.now)
   is_out_of_time = driver.driving_left() == 0
   is_there = @place() == goal
@@ -76,16 +79,4 @@ spec fn is_stopped_short(log: Logbook) -> Bool {
 
 spec fn is_stuck_in_yard(log: Logbook, now: Minute) -> Bool {
   log.activity is :parked(_, :yard) and log.is_out_of_time(now)
-}
-
-spec fn recoveries(turn: Turn) -> Int { turn.payments.count(it => it.reason is :recovery(_)) }
-
-// A turn is charged one recovery if a tow begins in it, and otherwise none. A parked rig isn't
-// towed.
-spec fn pays_once_for_a_tow(was: Logbook, log: Logbook, before: Turn, after: Turn) -> Bool {
-  if log.activity is :towed(_) and log != was {
-    recoveries(after) == recoveries(before) + 1 and was.activity is not :parked(_, _) | :towed(_)
-  } else {
-    recoveries(after) == recoveries(before)
-  }
 }

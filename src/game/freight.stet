@@ -76,6 +76,13 @@ pub fn open_loads(luck: Luck, now: Minute) -> List<Load> {
 pub fn Load.pay_on_arrival(self, arrived: Minute) -> Dollars {
   claim if arrived <= @delivery.closes { result == @pay }
   claim if @pay >= 0 { @pay * 3 / 10 <= result <= @pay }
+  claim every hours in 1..=7 {
+    if (hours - 1) * 60 < arrived - @delivery.closes <= hours * 60 {
+      result == @pay * (10 - hours) / 10
+    }
+  }
+
+  claim if arrived - @delivery.closes > 7 * 60 { result == @pay * 3 / 10 }
 
   hours_late = max(arrived - @delivery.closes, 0).ceil_div(hour)
   @pay * max(10 - hours_late, 3) / 10

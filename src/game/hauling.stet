@@ -20,7 +20,7 @@ pub fn Rig.book(edit self, load: Load) {
 }
 
 pub fn Rig.cancel(edit self, edit turn: Turn, id: LoadId) {
-  claim pays_once_for_a_tow(old @log, @log, old turn, turn)
+  claim is_accounted_for(old self, self, old turn, turn)
 
   if not @booked.any(load => load.id == id) { fail BookingRefusal.not_booked }
   @canceled.push(id)
@@ -30,6 +30,9 @@ pub fn Rig.cancel(edit self, edit turn: Turn, id: LoadId) {
 }
 
 fn Rig.pick_up(edit self, edit turn: Turn, id: LoadId) -> Progress {
+  proved require @log.activity is not :towed(_)
+  claim is_accounted_for(old self, self, old turn, turn)
+
   load =
     copy @booked.first_where(it => it.id == id) else panic("a route picks up only booked loads")
   if turn.now > load.pickup.closes {
@@ -47,6 +50,9 @@ fn Rig.pick_up(edit self, edit turn: Turn, id: LoadId) -> Progress {
 }
 
 fn Rig.deliver(edit self, edit turn: Turn) -> Progress {
+  proved require @log.activity is not :towed(_)
+  claim is_accounted_for(old self, self, old turn, turn)
+
   load = copy @trailer else panic("a route delivers only what's in the trailer")
   if @reach_dock(edit turn, load.delivery, load.id) {
     @work_dock(edit turn, :unloading(@place(), load.id))
@@ -57,6 +63,7 @@ fn Rig.deliver(edit self, edit turn: Turn) -> Progress {
 
 // Returns true if the rig can start work at the dock now. Otherwise it has begun what comes first.
 fn Rig.reach_dock(edit self, edit turn: Turn, window: Window, id: LoadId) -> Bool {
+  proved require @log.activity is not :towed(_)
   claim if result { not @log.is_parked_out_of_time(turn.now) }
 
   if not @head_for(edit turn, window.place) { return false }
@@ -86,6 +93,11 @@ fn Rig.work_dock(edit self, edit turn: Turn, work: Activity) {
 }
 
 fn Rig.finish_unloading(edit self, edit turn: Turn) {
+  // The load that's paid for is the one that leaves the trailer.
+  claim @trailer is none
+    and turn.payments.last()?.reason is some(:delivery(paid, _))
+    and old @trailer == paid
+
   load = @trailer.take() else panic("a rig that's unloading has a load")
   arrived = @log.since
   @deliveries += 1

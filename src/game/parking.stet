@@ -7,6 +7,9 @@ const ramp_ticket = 250
 const longest_stay = weekly_rest
 
 fn Rig.take_rest(edit self, edit turn: Turn, rest: Rest) -> Progress {
+  proved require @log.activity is not :towed(_)
+  claim is_accounted_for(old self, self, old turn, turn)
+
   if not @head_for(edit turn, rest.at) { return :busy }
 
   if @log.activity is not :parked(_, _) and not @try_lot(edit turn) {
@@ -27,6 +30,8 @@ fn Rig.take_rest(edit self, edit turn: Turn, rest: Rest) -> Progress {
 // At the end of the route, the driver still needs a place for the night. After that the rig waits
 // in the yard, so that players who are away don't fill the lots.
 fn Rig.stand_down(edit self, edit turn: Turn) {
+  claim is_accounted_for(old self, self, old turn, turn)
+
   if @log.activity is not :parked(_, _) and not @try_lot(edit turn) { @park_on_ramp(edit turn) }
 
   sleep_left = daily_rest - @log.hours_at(turn.now).rested

@@ -1,6 +1,6 @@
 // A player's truck, and how its driver follows the route. A rig takes a turn when its activity ends
 // or its orders change, and nothing happens to it in between.
-part driving, hauling, parking
+part accounting, driving, hauling, parking
 
 import server/store
 import ./atlas { Place, Road }
@@ -76,10 +76,14 @@ spec fn is_ahead(one: Logbook, other: Logbook) -> Bool {
 pub fn Rig.take_turn(edit self, edit turn: Turn) {
   require @log.until == turn.now
 
-  // A rig that's stopped on the road is towed, for one recovery, and then its driver rests.
+  // A rig that's stopped on the road is towed, and then its driver rests.
   claim if is_stopped_short(old @log) { @log.activity is :towed(_) }
-  claim pays_once_for_a_tow(old @log, @log, old turn, turn)
   claim if old @log.activity is :towed(_) { @log.activity is :parked(_, :yard) }
+
+  // A load is paid for when its unloading ends, and at no other time.
+  claim loads_paid(turn)
+    == loads_paid(old turn) + if old @log.activity is :unloading(_, _) { 1 } else { 0 }
+  claim records_add_up(old self, self, old turn, turn)
 
   match @log.activity {
     :driving(road, traffic) => if not @finish_road(edit turn, road, traffic) { return }
@@ -92,7 +96,7 @@ pub fn Rig.take_turn(edit self, edit turn: Turn) {
 }
 
 pub fn Rig.set_route(edit self, edit turn: Turn, steps: [Step]) {
-  claim pays_once_for_a_tow(old @log, @log, old turn, turn)
+  claim is_accounted_for(old self, self, old turn, turn)
 
   in_trailer = if @log.activity is :unloading(_, _) { none } else { @trailer?.id }
   route.validate(steps, @booked.map(load => load.id), in_trailer, turn.now)
@@ -113,13 +117,12 @@ type Progress = busy | next_step
 
 fn Rig.carry_on(edit self, edit turn: Turn) {
   proved require @log.activity is not :towed(_)
-  claim pays_once_for_a_tow(old @log, @log, old turn, turn)
+  claim is_accounted_for(old self, self, old turn, turn)
   claim if is_stuck_in_yard(old @log, turn.now) { @log.activity is :parked(_, :yard) }
 
   while @route.first() is some(step) {
-    invariant turn.now == old turn.now
-      and @log.activity is not :towed(_)
-      and recoveries(turn) == recoveries(old turn)
+    invariant is_accounted_for(old self, self, old turn, turn)
+    invariant @log.activity is not :towed(_)
     invariant if old @log.activity is :parked(_, _) { @log == old @log }
 
     progress = match step {
@@ -144,7 +147,6 @@ fn Rig.finish_step(edit self) -> Progress {
 fn Rig.begin(edit self, edit turn: Turn, activity: Activity, until: Minute?) {
   proved require activity is :parked(_, _) or not @log.is_parked_out_of_time(turn.now)
   proved require if activity is :towed(_) { @log.is_out_of_time(turn.now) }
-
   proved require if activity is :driving(road, traffic) { until == turn.now + road.miles + traffic }
 
   if @log.activity is :parked(_, :lot) and activity != @log.activity { turn.lot.release_rig() }
@@ -153,6 +155,8 @@ fn Rig.begin(edit self, edit turn: Turn, activity: Activity, until: Minute?) {
 }
 
 fn Rig.add_payment(edit self, edit turn: Turn, reason: Reason, amount: Dollars) {
+  proved require amount == price(reason)
+
   @balance += amount
   turn.payments.push(Payment { at: turn.now, place: @place(), reason, amount })
 }

@@ -1,0 +1,53 @@
+// What a rig's turns and orders are proved to keep in step with their records.
+part of rig
+
+// All that a rig does is recorded, and only the end of an unloading pays for a load.
+spec fn is_accounted_for(was: Rig, rig: Rig, before: Turn, after: Turn) -> Bool {
+  records_add_up(was, rig, before, after) and loads_paid(after) == loads_paid(before)
+}
+
+spec fn records_add_up(was: Rig, rig: Rig, before: Turn, after: Turn) -> Bool {
+  after.now == before.now
+    and pays_once_for_a_tow(was.log, rig.log, before, after)
+    and unrecorded_dollars(rig, after) == unrecorded_dollars(was, before)
+    and unrecorded_minutes(rig, after) == unrecorded_minutes(was, before)
+    and spaces_of_others(rig, after) == spaces_of_others(was, before)
+    and after.lot.passing == before.lot.passing
+}
+
+spec fn unrecorded_dollars(rig: Rig, turn: Turn) -> Int {
+  rig.balance - turn.payments.sum(it => it.amount)
+}
+
+spec fn unrecorded_minutes(rig: Rig, turn: Turn) -> Int {
+  rig.log.since - turn.entries.sum(it => it.to - it.from)
+}
+
+spec fn spaces_of_others(rig: Rig, turn: Turn) -> Int {
+  turn.lot.rigs - if rig.log.activity is :parked(_, :lot) { 1 } else { 0 }
+}
+
+spec fn loads_paid(turn: Turn) -> Int { turn.payments.count(it => it.reason is :delivery(_, _)) }
+
+spec fn recoveries(turn: Turn) -> Int { turn.payments.count(it => it.reason is :recovery(_)) }
+
+// A turn is charged one recovery if a tow begins in it, and otherwise none. A parked rig isn't
+// towed.
+spec fn pays_once_for_a_tow(was: Logbook, log: Logbook, before: Turn, after: Turn) -> Bool {
+  if log.activity is :towed(_) and log != was {
+    recoveries(after) == recoveries(before) + 1 and was.activity is not :parked(_, _) | :towed(_)
+  } else {
+    recoveries(after) == recoveries(before)
+  }
+}
+
+// The prices in README.md.
+spec fn price(reason: Reason) -> Int {
+  match reason {
+    :delivery(load, arrived) => load.pay_on_arrival(arrived)
+    :forfeit(_) => -150
+    :fuel(miles) => -miles
+    :ticket => -250
+    :recovery(miles) => -750 - 5 * miles
+  }
+}
