@@ -113,6 +113,12 @@ pub State is saved_state.Stored {
 
     tx.guard_rule("a rig gets a load only by taking it off the board", booked_once)
 
+    given_back = bookings.all_changes(before.bookings, (id, _, new_row) => {
+      new_row is not none or was_given_back(before, after, tx.user_id, id)
+    })
+
+    tx.guard_rule("only a load that its player gives up goes back on the board", given_back)
+
     history_is_kept = is_kept(before.entries, entries, after)
       and is_kept(before.payments, payments, after)
       and is_kept(before.nights, nights, after)
@@ -122,9 +128,12 @@ pub State is saved_state.Stored {
       .all(owner => log_is_whole(before, after, owner))
     tx.guard_rule("a logbook has each minute once", logs_are_whole)
 
-    money_adds_up = changed_owners(before, after, before.payments, payments)
-      .all(owner => balance_adds_up(before, after, owner))
+    payees = changed_owners(before, after, before.payments, payments)
+    money_adds_up = payees.all(owner => balance_adds_up(before, after, owner))
     tx.guard_rule("a balance is the sum of its payments", money_adds_up)
+
+    paid_once = payees.all(owner => loads_are_paid_once(before, after, owner))
+    tx.guard_rule("a load is paid for once, as it leaves its rig", paid_once)
   }
 }
 
@@ -137,6 +146,11 @@ fn all_orders(before: State, after: State, is_allowed: fn(Text) -> Bool) -> Bool
 
 pub fn was_due(rig: Rig?, minute: Minute) -> Bool {
   rig is some(was) and was.log.until is some(due) and due <= minute
+}
+
+fn was_given_back(before: State, after: State, user: Str, id: LoadId) -> Bool {
+  before.rigs.read(user, rig => rig.booked.any(load => load.id == id)) == true
+    and after.rigs.count_by(it => it.load, id) == 0
 }
 
 fn is_kept<Row: Copy + Owned + Equal>(
@@ -184,6 +198,19 @@ fn balance_adds_up(before: State, after: State, owner: Str) -> Bool {
   balance = after.rigs.read(owner, rig => rig.balance) else return true
   old_balance = before.rigs.read(owner, rig => rig.balance) else 0
   balance == old_balance + added_rows(before.payments, after.payments, owner).sum(it => it.amount)
+}
+
+// Each is a load that the rig held, and that nobody holds or can book afterward.
+fn loads_are_paid_once(before: State, after: State, owner: Str) -> Bool {
+  var unpaid = Set.of(before.rigs.read(owner, rig => rig.load_ids()) else [])
+  for payment in added_rows(before.payments, after.payments, owner) {
+    :delivery(load, _) = payment.reason else continue
+    is_gone = after.bookings.has(load.id) and after.rigs.count_by(it => it.load, load.id) == 0
+    if not (is_gone and unpaid.has(load.id)) { return false }
+    unpaid.swap_remove(load.id)
+  }
+
+  true
 }
 
 fn added_rows<Row: Copy + Owned>(

@@ -9,7 +9,10 @@ fn rule_broken_by(user: Str = "ann", now: Minute = 610, make_edit: fn(edit State
   play_until(edit before, 600)
   order(edit before, "ann", [:go(:twin_silos)])
   play_until(edit before, 610)
+  rule_broken_from(before, user, now, make_edit)
+}
 
+fn rule_broken_from(before: State, user: Str, now: Minute, make_edit: fn(edit State)) -> Text? {
   var after = copy before, tx = saved_state.fake_tx(user, real_time(now))
   make_edit(edit after)
   saved_state.run_rules(before, after, edit tx)
@@ -100,4 +103,51 @@ test "a rig can't hold a load that's still on the board" {
   })
 
   expect broken == "a rig gets a load only by taking it off the board"
+}
+
+// A game in which Ann has just set out to haul a load, and Bo is idle.
+fn game_with_haul() -> (State, freight.Load) {
+  var state = new_game(["ann", "bo"])
+  load = world.board(state).max_by(it => it.pickup.closes) else panic("the board has loads")
+  _ = world.book(edit state, "ann", load.id)
+  order(edit state, "ann", [:pick_up(load.id), :deliver(load.id)])
+  (state, load)
+}
+
+fn finish_haul(edit state: State) {
+  play_until(edit state, 10_000) catch _ { panic("it's a few turns") }
+}
+
+test "a load that's held, delivered or someone else's doesn't go back on the board" {
+  (booked, load) = game_with_haul()
+  var delivered = copy booked
+  finish_haul(edit delivered)
+  rule = "only a load that its player gives up goes back on the board"
+  expect rule_broken_from(each(booked, delivered), each("ann", "bo"), 0, state => {
+    state.bookings.remove(load.id)
+  }) == rule
+
+  expect rule_broken_from(booked, "ann", 0, state => {
+    world.cancel(edit state, "ann", load.id) catch _ { panic("it's hers") }
+  }) is none
+}
+
+type Swindle = paid_twice | paid_while_held | paid_to_another | paid_and_relisted
+
+test "a load isn't paid for twice, early or to another rig, or paid for and then offered again" {
+  (booked, load) = game_with_haul()
+  expect rule_broken_from(booked, "ann", 0, finish_haul) is none
+
+  swindle = each(Swindle.all)
+  broken = rule_broken_from(booked, "ann", 0, state => {
+    if swindle is not :paid_while_held { finish_haul(edit state) }
+    if swindle is :paid_and_relisted { return state.bookings.remove(load.id) }
+
+    // It's for no money, so that the balance still adds up.
+    owner = if swindle is :paid_to_another { "bo" } else { "ann" }
+    payment = Payment { at: 0, place: :juniper, reason: :delivery(load, 0), amount: 0 }
+    state.payments.insert((owner, state.payments.count_under(owner)), payment)
+  })
+
+  expect broken == "a load is paid for once, as it leaves its rig"
 }
