@@ -1,84 +1,22 @@
-// Plays whole games with careless players, and then checks the saved records as an inspector would.
-// The checks are written from NOTES.md's rules, and use none of the code that counts hours or
-// spaces.
-import random
-import server/saved_state
-import ./fixtures { new_game, order, play_until, real_time, rig_of }
+// Checks the records of whole games as an inspector would. The checks are written from NOTES.md's
+// rules, and use none of the code that counts hours or spaces.
 import ./game/atlas { Place }
+import ./game/clock { Minute }
 import ./game/crowd
-import ./game/logbook { Entry }
-import ./game/route { Rest, Step }
-import ./state { State }
-import ./world
-
-const owners: [Str] = ["a", "b", "c", "d", "e", "f"]
-const days = 14
-
-// A space that new orders freed in the minute `left`, after that minute's arrivals.
-data LateExit { place: Place, arrived: Int, left: Int }
-data Season { state: State, late_exits: List<LateExit> = [] }
-
-fn careless_route(edit state: State, edit dice: random.Rng, owner: Str) -> List<Step> {
-  if rig_of(state, owner).booked.size < 3 {
-    load = dice.choice(world.board(state)) else panic("the board has loads")
-    _ = world.book(edit state, owner, load.id)
-  }
-
-  rig = rig_of(state, owner)
-  var steps = List<Step>()
-  if rig.trailer is some(load) and rig.log.activity is not :unloading(_, _) {
-    steps.push(:deliver(load.id))
-  }
-
-  for load in rig.booked { steps.extend([:pick_up(load.id), :deliver(load.id)]) }
-  for _ in 0..dice.below(4) {
-    lots = dice.sample([Place.marrow_city, :big_als, :cinder_bay, :heron_marsh], dice.between(1, 3))
-    hours = dice.choice([1, 9, 10, 10, 10, 36]) else panic("there's a choice")
-    steps.insert(
-      dice.between(0, steps.size),
-      :rest(Rest { at: lots[0], fallbacks: lots[1..], hours }),
-    )
-  }
-
-  steps
-}
-
-// The server advances the game every `stride` minutes, and whenever a player gives orders.
-fn play_season(seed: Int, stride: Int) -> Season {
-  var season = Season { state: new_game(owners, seed) }, dice = random.new(seed), now = 0
-  while now < days * 1440 {
-    before = copy season.state
-    next_order = now + dice.between(1, 600)
-    while now < next_order {
-      now = min(now + stride, next_order)
-      play_until(edit season.state, now)
-    }
-
-    owner = owners[dice.below(owners.size)]
-    was = copy rig_of(season.state, owner).log
-    steps = careless_route(edit season.state, edit dice, owner)
-    order(edit season.state, owner, steps)
-    if was.activity is :parked(place, :lot)
-        and rig_of(season.state, owner).log.activity != was.activity {
-      season.late_exits.push(LateExit { place, arrived: was.since, left: now })
-    }
-
-    var tx = saved_state.fake_tx(owner, real_time(now))
-    saved_state.run_rules(before, season.state, edit tx)
-    expect tx.broken_rule is none
-  }
-
-  play_until(edit season.state, 3 * days * 1440)
-  expect season.state.rigs.all().values().all(rig => rig.route.is_empty() and rig.log.until is none)
-  season
-}
+import ./game/logbook { Berth, Entry }
+import ./seasons { Career, Season, Style, play_season }
 
 // Checks one rig a minute at a time, and returns the most that it drove in a week.
-fn audit_logbook(state: State, owner: Str) -> Int {
-  var minute = 0, rest = 0, today = 0, this_week = 0, busiest_week = 0, tows = List<Int>()
+fn audit_logbook(career: Career) -> Int {
+  var minute = career.joined
+  var rest = 0
+  var today = 0
+  var this_week = 0
+  var busiest_week = 0
+  var tows = List<Int>()
   var shift_began: Int? = none
-  for entry in state.entries.all().under(owner).values() {
-    expect entry.from == minute and entry.to > minute
+  for index, entry in career.entries {
+    expect entry.from == minute and (entry.to > minute or index == career.entries.size - 1)
     if entry.activity is :towed(_) {
       expect today == 660 or this_week == 3600 or minute - (shift_began else minute) >= 840
       tows.push(minute)
@@ -112,10 +50,8 @@ fn audit_logbook(state: State, owner: Str) -> Int {
     busiest_week = max(busiest_week, this_week)
   }
 
-  payments = state.payments.all().under(owner).values()
-  expect payments.filter(it => it.reason is :recovery(_)).map(it => it.at) == tows
-  expect payments.sum(it => it.amount) == rig_of(state, owner).balance
-  expect minute == rig_of(state, owner).log.since
+  expect career.payments.filter(it => it.reason is :recovery(_)).map(it => it.at) == tows
+  expect career.payments.sum(it => it.amount) == career.rig.balance
   busiest_week
 }
 
@@ -132,61 +68,103 @@ fn audit_movement(entries: [Entry]) {
   }
 }
 
-// Replays one lot's arrivals in order of time, and returns how many rigs it turned away.
-fn audit_lot(season: Season, place: Place) -> Int {
-  state = season.state
-  stays = state.entries.all().values().filter(it => it.activity == :parked(place, :lot))
-  refusals =
-    state.nights.all().values().flat_map(night => night.full_lots.filter(it => it.place == place))
-  exits = season.late_exits.filter(it => it.place == place)
-  var passing = List<Int>()
-  for day in 0..3 * days {
-    passing.append(crowd.arrivals(state.game().luck, place, day * 1440))
+// A rig's stays in one kind of berth, including any that its player ended in their first minute.
+fn stays(season: Season, career: Career, berth: Berth) -> List<Entry> {
+  ended_at_once = season.interruptions
+    .filter(it => it.owner == career.owner and it.entry.from == it.entry.to)
+    .map(it => it.entry)
+  (career.entries.filter(it => it.from < it.to) + ended_at_once).filter(
+    it => it.activity == :parked(it.activity.place(), berth)
+  )
+}
+
+// A rig's try for a space. Within a minute, `rank` is its place in line.
+data Arrival { minute: Minute, rank: (Bool, Minute, Text), got_space: Bool }
+
+fn Arrival.new(season: Season, career: Career, minute: Minute, got_space: Bool) -> Arrival {
+  was_sent_from_dock = season.interruptions.any(it => {
+    it.owner == career.owner and it.entry.to == minute and it.entry.activity is :waiting(_, _)
+  })
+
+  last = career.entries.last_where(it => it.from < minute) else panic("it came from somewhere")
+  Arrival { minute, rank: (was_sent_from_dock, last.from, career.owner), got_space }
+}
+
+// How often a lot turned a rig away, and how often the time that two rigs set out decided which.
+data Crowding { refusals: Int = 0, close_finishes: Int = 0 }
+
+// Replays one lot's arrivals in order of time.
+fn audit_lot(season: Season, place: Place) -> Crowding {
+  var held = List<Entry>(), arrivals = List<Arrival>(), crowding = Crowding {}
+  for career in season.careers {
+    for stay in stays(season, career, :lot).filter(it => it.activity.place() == place) {
+      held.push(stay)
+      arrivals.push(Arrival(season, career, stay.from, true))
+    }
+
+    for full in career.nights.flat_map(night => night.full_lots.filter(it => it.place == place)) {
+      arrivals.push(Arrival(season, career, full.arrived, false))
+      crowding.refusals += 1
+    }
   }
 
-  passing.retain(arrival => arrival > 0)
+  late_exits =
+    season.interruptions.map(it => it.entry).filter(it => it.activity == :parked(place, :lot))
+  var passing = List<Minute>(), parked_passing = List<Minute>()
+  for day in 1..=season.state.game().minute / 1440 {
+    passing.append(crowd.arrivals(season.state.game().luck, place, day * 1440))
+  }
 
-  var parked_passing = List<Int>()
-  for minute in Set.of(passing + stays.map(it => it.from) + refusals.map(it => it.arrived))
-      .keys()
-      .sorted() {
+  passing.append(crowd.arrivals(season.state.game().luck, place, 0).filter(it => it > 0))
+  for minute in Set.of(passing + arrivals.map(it => it.minute)).keys().sorted() {
     var free = place.spaces
       - parked_passing.count(arrived => minute < arrived + 600)
-      - stays.count(it => it.from < minute < it.to)
-      - exits.count(it => it.arrived < minute and it.left == minute)
+      - held.count(it => it.from < minute < it.to)
+      - late_exits.count(it => it.from < minute and it.to == minute)
+    expect free >= 0
     for _ in 0..min(free, passing.count(it => it == minute)) {
       parked_passing.push(minute)
       free -= 1
     }
 
-    admitted = stays.count(it => it.from == minute)
-      + exits.count(it => it.arrived == minute and it.left == minute)
-    expect admitted == min(free, admitted + refusals.count(it => it.arrived == minute))
+    line = arrivals.filter(it => it.minute == minute).sorted_by(it => it.rank)
+    for ahead, arrival in line { expect arrival.got_space == (ahead < free) }
+    if 0 < free < line.size and line[free - 1].rank.1 != line[free].rank.1 {
+      crowding.close_finishes += 1
+    }
   }
 
-  refusals.size
+  crowding
 }
 
-test "every logbook and every lot passes an audit" (seed: u32) {
-  season = play_season(seed, stride: 600)
-  for owner in owners {
-    _ = audit_logbook(season.state, owner)
-    audit_movement(season.state.entries.all().under(owner).values())
+fn audit(season: Season) {
+  for career in season.careers {
+    _ = audit_logbook(career)
+    audit_movement(career.entries)
   }
 
   for place in Place.all { _ = audit_lot(season, place) }
 }
 
-test "a season reaches the weekly limit, and each way that a full lot can end" {
-  season = play_season(1, stride: 600)
-  expect owners.map(owner => audit_logbook(season.state, owner)).has(3600)
-  expect audit_lot(season, :marrow_city) > 0
-  expect Set.of(season.state.nights.all().values().map(night => night.berth)).size == 3
+test "every logbook and every lot passes an audit" (seed: u32) {
+  audit(play_season(:long_haul, seed))
 }
 
-test "a game comes out the same however seldom the server advances it" (seed: u32) {
-  (often, seldom) = (play_season(seed, stride: 7).state, play_season(seed, stride: 600).state)
-  expect often.entries.all().to_list() == seldom.entries.all().to_list()
-  expect often.payments.all().to_list() == seldom.payments.all().to_list()
-  expect often.nights.all().to_list() == seldom.nights.all().to_list()
+test "so do they when everyone races for one lot" (seed: u32) { audit(play_season(:rush, seed)) }
+
+test "a season reaches the weekly limit, each way that a full lot can end, and a player who leaves" {
+  season = play_season(:long_haul, 7)
+  expect season.careers.map(audit_logbook).has(3600)
+  expect audit_lot(season, :marrow_city).refusals > 0
+  expect Set.of(season.careers.flat_map(it => it.nights.map(night => night.berth))).size == 3
+  expect season.careers.size > season.state.rigs.size()
+}
+
+test "a rush has rigs that reach the last space in the same minute" {
+  expect audit_lot(play_season(:rush, 1), :marrow_city).close_finishes > 0
+}
+
+test "a game comes out the same however seldom the server advances it" (style: Style, seed: u32) {
+  (often, seldom) = (play_season(style, seed, stride: 7), play_season(style, seed, stride: 600))
+  expect often.careers == seldom.careers
 }
