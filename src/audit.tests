@@ -1,10 +1,12 @@
 // Checks the records of whole games as an inspector would. The checks are written from NOTES.md's
-// rules, and use none of the code that counts hours or spaces.
+// rules, and use none of the code that counts hours, spaces or money.
 import ./game/atlas { Place }
 import ./game/clock { Minute }
 import ./game/crowd
+import ./game/freight { Load }
 import ./game/logbook { Berth, Entry }
-import ./seasons { Career, Season, Style, play_season }
+import ./game/records { Reason }
+import ./seasons { Booking, Career, Season, Style, play_season }
 
 // Checks one rig a minute at a time, and returns the most that it drove in a week.
 fn audit_logbook(career: Career) -> Int {
@@ -137,16 +139,99 @@ fn audit_lot(season: Season, place: Place) -> Crowding {
   crowding
 }
 
+// How far a line of the logbook took the rig under its own power.
+fn miles_driven(entry: Entry) -> Int {
+  :driving(road, traffic) = entry.activity else return 0
+  road.miles * (entry.to - entry.from) / (road.miles + traffic)
+}
+
+// The time and the amount of each of some payments.
+fn paid(career: Career, is_wanted: fn(Reason) -> Bool) -> List<(Minute, Int)> {
+  career.payments.filter(it => is_wanted(it.reason)).map(it => (it.at, it.amount))
+}
+
+// Works out what the road should have cost, from the logbook and the prices in README.md.
+fn audit_costs(season: Season, career: Career) {
+  fuel = paid(career, it => it is :fuel(_))
+  var miles = 0, recoveries = List<(Minute, Int)>()
+  for index, entry in career.entries {
+    if entry.activity is not :driving(_, _) {
+      expect fuel.sum(((at, amount)) => if at <= entry.from { amount } else { 0 }) == -miles
+    }
+
+    if entry.activity is :towed(_) {
+      last = career.entries[index - 1]
+      behind = miles_driven(last)
+      towed = if last.activity is :driving(road, _) { min(behind, road.miles - behind) } else { 0 }
+      recoveries.push((entry.from, -750 - 5 * towed))
+    }
+
+    if index < career.entries.size - 1 { miles += miles_driven(entry) }
+  }
+
+  expect career.rig.miles == miles and fuel.sum(it => it.1) >= -miles
+  expect paid(career, it => it is :recovery(_)) == recoveries
+  expect paid(career, it => it is :ticket)
+    == stays(season, career, :ramp).map(it => (it.from, -250)).sorted()
+}
+
+// Follows one booking to its end, and returns how many payments that accounts for.
+fn audit_booking(booking: Booking, career: Career) -> Int {
+  Load { id, pickup, delivery, pay, .. } = booking.load
+  loadings = career.entries.filter(it => it.activity == :loading(pickup.place, id))
+  unloadings = career.entries[..career.entries.size - 1].filter(
+    it => it.activity == :unloading(delivery.place, id)
+  )
+  fees = paid(career, it => it == :forfeit(id))
+  earned = paid(career, it => it is :delivery(load, _) and load.id == id)
+
+  // It's picked up once and in time, or it's still waiting, or it costs one fee.
+  is_waiting = career.rig.booked.has(booking.load)
+  expect loadings.size + fees.size + (if is_waiting { 1 } else { 0 }) == 1
+  expect loadings.all(it => max(pickup.opens, booking.at) <= it.from <= pickup.closes)
+  for (at, amount) in fees {
+    expect amount == -150
+      and if booking.given_up is some(canceled) { at == canceled } else { at > pickup.closes }
+  }
+
+  expect unloadings.size <= loadings.size and unloadings.all(it => it.from >= delivery.opens)
+  expect earned == unloadings.map(entry => {
+    var tenths = 10
+    while tenths > 3 and entry.from > delivery.closes + (10 - tenths) * 60 { tenths -= 1 }
+    (entry.to, pay * tenths / 10)
+  })
+
+  fees.size + earned.size
+}
+
+fn audit_loads(season: Season) {
+  // A load is booked again only once it has been given up, and never by the same player.
+  for index, later in season.bookings {
+    for earlier in season.bookings[..index].filter(it => it.load.id == later.load.id) {
+      expect earlier.given_up is some(at) and at <= later.at and earlier.owner != later.owner
+    }
+  }
+
+  for career in season.careers {
+    bookings = season.bookings.filter(it => it.owner == career.owner)
+    expect bookings.sum(it => audit_booking(it, career))
+      == paid(career, it => it is :delivery(_, _) | :forfeit(_)).size
+    expect career.rig.deliveries == paid(career, it => it is :delivery(_, _)).size
+  }
+}
+
 fn audit(season: Season) {
   for career in season.careers {
     _ = audit_logbook(career)
     audit_movement(career.entries)
+    audit_costs(season, career)
   }
 
+  audit_loads(season)
   for place in Place.all { _ = audit_lot(season, place) }
 }
 
-test "every logbook and every lot passes an audit" (seed: u32) {
+test "every logbook, lot and payment passes an audit" (seed: u32) {
   audit(play_season(:long_haul, seed))
 }
 
@@ -158,6 +243,18 @@ test "a season reaches the weekly limit, each way that a full lot can end, and a
   expect audit_lot(season, :marrow_city).refusals > 0
   expect Set.of(season.careers.flat_map(it => it.nights.map(night => night.berth))).size == 3
   expect season.careers.size > season.state.rigs.size()
+}
+
+test "a season has loads that are canceled, booked again, missed, and delivered on time and late" {
+  season = play_season(:long_haul, 5)
+  ids = season.bookings.map(it => it.load.id)
+  expect Set.of(ids).size < ids.size
+
+  payments = season.careers.flat_map(it => it.payments)
+  expect payments.count(it => it.reason is :forfeit(_))
+    > season.bookings.count(it => it.given_up is not none)
+  expect payments.any(it => it.reason is :delivery(load, _) and it.amount == load.pay)
+  expect payments.any(it => it.reason is :delivery(load, _) and it.amount < load.pay)
 }
 
 test "a rush has rigs that reach the last space in the same minute" {

@@ -5,6 +5,7 @@ import ./fixtures { new_game, order, play_until, real_time, rig_of }
 import ./game/atlas { Place }
 import ./game/clock { Minute }
 import ./game/crowd
+import ./game/freight { Load, LoadId }
 import ./game/logbook { Entry }
 import ./game/records { Night, Payment }
 import ./game/rig { Rig }
@@ -32,10 +33,14 @@ pub data Career {
 // A line of a logbook that its player ended, and so after all else that happened in that minute.
 pub data Interruption { owner: Text, entry: Entry }
 
+// A load that a player booked. `given_up` is when they canceled it, or left before picking it up.
+pub data Booking { owner: Text, load: Load, at: Minute, given_up: Minute? = none }
+
 pub data Season {
   state: State,
   joined: Map<Text, Minute> = Map(),
   careers: List<Career> = [],
+  bookings: List<Booking> = [],
   interruptions: List<Interruption> = [],
 }
 
@@ -67,9 +72,15 @@ fn Season.act<E>(edit self, owner: Str, change: fn(edit State) fails E) {
   }
 }
 
+fn Season.give_up(edit self, id: LoadId) {
+  latest = @bookings.find_last_where(it => it.load.id == id) else panic("it was booked")
+  @bookings[latest].given_up = @now()
+}
+
 fn Season.leave(edit self, owner: Str) {
   now = @now()
   @close_career(owner, now)
+  for load in rig_of(@state, owner).booked { @give_up(load.id) }
   @act(owner, state => {
     while world.remove_player(edit state, owner, real_time(now)) {}
   })
@@ -77,12 +88,17 @@ fn Season.leave(edit self, owner: Str) {
 
 fn Season.cancel_a_load(edit self, edit dice: random.Rng, owner: Str) {
   id = dice.choice(rig_of(@state, owner).booked)?.id else return
+  @give_up(id)
   @act(owner, state => world.cancel(edit state, owner, id))
 }
 
+// A load that someone has had before is tried first.
 fn Season.book_a_load(edit self, edit dice: random.Rng, owner: Str) {
-  load = dice.choice(world.board(@state)) else panic("the board has loads")
+  board = world.board(@state)
+  relisted = board.filter(load => @bookings.any(it => it.load.id == load.id))
+  load = dice.choice(relisted) else dice.choice(board) else panic("the board has loads")
   _ = world.book(edit @state, owner, load.id) catch :too_many_loads | :canceled_before { return }
+  @bookings.push(Booking { owner, load, at: @now() })
 }
 
 // Some rests end at a set time, and some of those in the minute that a passing truck arrives.
