@@ -1,12 +1,14 @@
 // These tests run the real server on a simulated network, disk and clock.
 import json
 import tasks
+import time
 import server/access_test { Customer }
 import server/request_search
 import server/scenarios {
   Reply, TestClient, anonymous, as_user, becomes_true, day, kill, move_clock, start, stored_rows,
   wait,
 }
+import server/two_worlds
 
 fn with_server(scenario: fn()) { scenarios.run(main, scenario) }
 
@@ -54,6 +56,26 @@ test "a player runs one rig, which survives a crash" with scenarios {
   })
 }
 
+// If they leave at 00:25, these steps reach Marrow City at one, when its lot is always full.
+fn late_arrival(leaves: Moment) -> Text {
+  `{"go":"twin_silos"},{"rest":{"at":"twin_silos","until":"LEAVES"}},{"rest":{"at":"marrow_city"}}`.replace(
+    "LEAVES",
+    time.format(leaves),
+  )
+}
+
+fn route_of(steps: [Text]) -> Text { `{"route":[` + steps.join(",") + "]}" }
+
+fn step(name: Str, load: Int) -> Text { json.object().put(name, load).finish() }
+
+// The load whose pickup closes last, which a rig can reach from anywhere.
+fn latest_load(player: TestClient) -> Int {
+  board = player.get("/loads")
+  places = List.filled_by(board.int_at("loads.size"), it => "loads.{it}")
+  latest = places.max_by(it => board.text_at("{it}.pickup.closes")) else panic("there are loads")
+  board.int_at("{latest}.id")
+}
+
 // The next two tests find each route by themselves. If they can't make a request work, send that
 // route one here.
 fn set_up_customer(name: Str) -> Customer {
@@ -65,14 +87,82 @@ fn set_up_customer(name: Str) -> Customer {
   Customer { people: [owner], leavers: [(spare, spare.new_request("POST", "/logout", ""))] }
 }
 
+// This player also has a load in the trailer, a logbook and a night on a ramp, for a route to leak.
+fn set_up_veteran(name: Str) -> Customer {
+  (owner, spare) = (sign_up(name), log_in(name))
+  expect add_rig(owner, "{name} express").status() == 201
+  carried = book(owner, latest_load(owner)).int_at("id")
+  now = time.parse(owner.get("/rig").text_at("now")) else panic("it's a time")
+  leaves = now.round_up(day) + day * 2 + 25m
+  expect owner.put("/rig/route", route_of([step("pick_up", carried), late_arrival(leaves)]))
+      .status()
+    == 200
+  move_clock(day * 4)
+  wait(3s)
+  expect owner.get("/rig/nights").text_at("nights.0.berth") == "ramp"
+  cursor = owner.get("/rig/logbook?limit=1").text_at("next")
+  expect owner.get("/rig/logbook?cursor={cursor}").status() == 200
+
+  load = book(owner, newest_load()).int_at("id")
+  bedtime = `{"rest":{"at":"juniper","hours":500,"fallbacks":["twin_silos","big_als"]}}`
+  delivery = step("deliver", carried)
+  for route in [
+    route_of([delivery, step("pick_up", load)]),
+    route_of([`{"go":"twin_silos"}`]),
+    route_of([bedtime, delivery]),
+  ] {
+    expect owner.post("/rig/forecast", route).status() == 200
+    expect owner.put("/rig/route", route).status() == 200
+  }
+
+  expect leave(sign_up("{name}2"), "{name}2").status() == 204
+  Customer { people: [owner], leavers: [(spare, spare.new_request("POST", "/logout", ""))] }
+}
+
 test "each route keeps players apart" with scenarios {
   set_time_limit(5m)
 
-  // A booking can't be replayed, since it works only once. It has scenes of its own below.
-  access_test.run(with_server, set_up_customer, [
+  // The board is public, so anyone may ask for any load. Other scenes test who gets it.
+  access_test.run(with_server, set_up_veteran, [
     :shared_reply("GET /standings"),
-    :untested("POST /rig/loads"),
+    :shared_input("POST /rig/loads", "id"),
   ])
+}
+
+// In both worlds Ann drives as far and gets the same ticket, since her balance is public.
+test "nobody else can tell what a player's route is, or when they drove, paid and parked"
+    with scenarios {
+  set_time_limit(5m)
+  two_worlds.run(with_server, worlds => {
+    (ann, bo) = (sign_up("ann"), sign_up("bo"))
+    for player in [ann, bo] { _ = add_rig(player, "Mule") }
+    load = book(ann, latest_load(ann)).int_at("id")
+    leaves = time.parse("2027-03-02T00:25:00Z") else panic("it's a time")
+    _ = bo.put("/rig/route", route_of([late_arrival(leaves)]))
+    layover = `{"rest":{"at":"marrow_city","hours":30}}`
+    _ = worlds.secretly_either(
+      owner: ann,
+      outsiders: [bo, anonymous()],
+      () => ann.put("/rig/route", route_of([late_arrival(leaves), layover, step("pick_up", load)])),
+      () => ann.put("/rig/route", route_of([
+        late_arrival(leaves + 7m),
+        layover,
+        `{"go":"juniper"}`,
+      ])),
+    )
+
+    move_clock(day)
+    wait(3s)
+    expect ann.get("/rig/nights").text_at("nights.0.berth") == "ramp"
+    for theft in [step("pick_up", load), step("deliver", load)] {
+      expect bo.put("/rig/route", route_of([theft])).status() == 409
+      expect bo.post("/rig/forecast", route_of([theft])).status() == 409
+    }
+
+    // A cursor names a row, but Ann's doesn't lead Bo to hers.
+    cursor = ann.get("/rig/logbook?limit=1").text_at("next")
+    worlds.also_get(["logbook", "earnings", "nights"].map(list => "/rig/{list}?cursor={cursor}"))
+  })
 }
 
 test "no sequence of requests breaks a rule" (seed: request_search.Seed) with scenarios {
