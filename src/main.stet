@@ -17,6 +17,7 @@ import ./api/history
 import ./api/loads
 import ./api/rigs
 import ./game/luck { Luck }
+import ./privacy
 import ./state { database }
 import ./world
 

@@ -6,7 +6,7 @@ import server/verbs { Verbs }
 import ../game/atlas { Place }
 import ../game/clock { stamp }
 import ../game/freight { Dollars }
-import ../state { database }
+import ../state { State, database }
 import ../world
 
 pub fn add_routes(edit router: http.Router<Text>) {
@@ -32,35 +32,39 @@ fn show_map(_: Anyone) -> MapView {
   MapView { home: atlas.home, places, roads }
 }
 
-data LotView { place: Place, spaces: Int, free: Int, regulars: Int }
-data LotsView is Json { now: Timestamp, lots: List<LotView> }
+pub data LotView { place: Place, spaces: Int, free: Int, regulars: Int }
+pub data LotsView is Json { now: Timestamp, lots: List<LotView> }
 
 fn show_lots(_: Anyone, request: Request) -> LotsView {
-  database.read(request, state => {
-    lots = Place.all.map(place => {
-      lot = world.lot_now(state, place)
-      LotView { place, spaces: lot.spaces, free: lot.free_spaces(), regulars: lot.rigs }
-    })
+  database.read(request, state => lots_view(state))
+}
 
-    LotsView { now: stamp(state.game().minute), lots }
+pub fn lots_view(state: State) -> LotsView {
+  lots = Place.all.map(place => {
+    lot = world.lot_now(state, place)
+    LotView { place, spaces: lot.spaces, free: lot.free_spaces(), regulars: lot.rigs }
   })
+
+  LotsView { now: stamp(state.game().minute), lots }
 }
 
 // This is all that a player is shown of another's rig.
-data Standing { name: Text, balance: Dollars, deliveries: Int }
-data StandingsView is Json { rigs: List<Standing> }
+pub data Standing { name: Text, balance: Dollars, deliveries: Int }
+pub data StandingsView is Json { rigs: List<Standing> }
 
 const standings_size = 100
 
 fn show_standings(_: SignedIn<Text>, request: Request) -> StandingsView {
-  database.read(request, state => {
-    leaders = state.rigs.all_by(it => it.balance).reversed().limit(standings_size).values()
-    StandingsView {
-      rigs: leaders.map(rig => Standing {
-        name: rig.name,
-        balance: rig.balance,
-        deliveries: rig.deliveries,
-      }),
-    }
-  })
+  database.read(request, state => standings_view(state))
+}
+
+pub fn standings_view(state: State) -> StandingsView {
+  leaders = state.rigs.all_by(it => it.balance).reversed().limit(standings_size).values()
+  StandingsView {
+    rigs: leaders.map(rig => Standing {
+      name: rig.name,
+      balance: rig.balance,
+      deliveries: rig.deliveries,
+    }),
+  }
 }

@@ -1,4 +1,5 @@
-// The routes for what a player comes back to. Each list is sent in pages, newest first.
+// The routes for what a player comes back to. Each list is sent in pages, newest first, and
+// is proved to have only the caller's own rows.
 import json { Json }
 import time { Timestamp }
 import server/http { Request, SignedIn }
@@ -9,7 +10,7 @@ import ../game/clock { stamp }
 import ../game/freight { Dollars }
 import ../game/logbook { Berth }
 import ../game/records { Night, Payment }
-import ../state { database }
+import ../state { State, database }
 import ./views { EntryView, PaymentView }
 import ./words
 
@@ -19,22 +20,36 @@ pub fn add_routes(edit router: http.Router<Text>) {
   router.read("GET /rig/nights", show_nights)
 }
 
-type PageSize = Int where 1 <= it <= 500
-data Wanted is http.Query { cursor: Text = "", limit: PageSize = 50 }
+pub type PageSize = Int where 1 <= it <= 500
+pub data Wanted is http.Query { cursor: Text = "", limit: PageSize = 50 }
 
 // `current` runs from the end of the newest entry until now.
-data LogbookView is Json { current: EntryView, entries: List<EntryView>, next: Text? }
+pub data LogbookView is Json { current: EntryView, entries: List<EntryView>, next: Text? }
 
 fn show_logbook(caller: SignedIn<Text>, request: Request, wanted: Wanted) -> LogbookView {
-  database.read(request, state => {
-    rows = state.entries.all().under(access.rig_owner(state, caller)).reversed()
-    page = rows.page(wanted.cursor, wanted.limit, (_, entry) => EntryView(entry))
-    current = access.own_rig(state, caller).log.open_entry(state.game().minute)
-    LogbookView { current: EntryView(current), entries: page.items, next: page.next }
-  })
+  database.read(request, state => logbook_view(state, caller, wanted))
 }
 
-data EarningsView is Json {
+pub fn logbook_view(state: State, caller: SignedIn<Text>, wanted: Wanted) -> LogbookView {
+  claim if succeeds {
+    every shown in result.entries {
+      any key: (Text, Int) {
+        key.0 == caller.id and state.entries.row(key) is some(own) and shown == EntryView(own)
+      }
+    }
+  }
+
+  rig = access.own_rig(state, caller)
+  page = access.own_page(caller, state.entries, wanted.cursor, wanted.limit)
+  current = rig.log.open_entry(state.game().minute)
+  LogbookView {
+    current: EntryView(current),
+    entries: page.items.map(it => EntryView(it)),
+    next: page.next,
+  }
+}
+
+pub data EarningsView is Json {
   balance: Dollars,
   deliveries: Int,
   miles: Int,
@@ -43,23 +58,32 @@ data EarningsView is Json {
 }
 
 fn show_earnings(caller: SignedIn<Text>, request: Request, wanted: Wanted) -> EarningsView {
-  database.read(request, state => {
-    rows = state.payments.all().under(access.rig_owner(state, caller)).reversed()
-    page = rows.page(wanted.cursor, wanted.limit, (_, payment) => PaymentView(payment))
-    rig = access.own_rig(state, caller)
-    EarningsView {
-      balance: rig.balance,
-      deliveries: rig.deliveries,
-      miles: rig.miles,
-      payments: page.items,
-      next: page.next,
-    }
-  })
+  database.read(request, state => earnings_view(state, caller, wanted))
 }
 
-data FullLotView { place: Place, arrived: Timestamp, last_space_went: Timestamp }
+pub fn earnings_view(state: State, caller: SignedIn<Text>, wanted: Wanted) -> EarningsView {
+  claim if succeeds {
+    every shown in result.payments {
+      any key: (Text, Int) {
+        key.0 == caller.id and state.payments.row(key) is some(own) and shown == PaymentView(own)
+      }
+    }
+  }
 
-data NightView {
+  rig = access.own_rig(state, caller)
+  page = access.own_page(caller, state.payments, wanted.cursor, wanted.limit)
+  EarningsView {
+    balance: rig.balance,
+    deliveries: rig.deliveries,
+    miles: rig.miles,
+    payments: page.items.map(it => PaymentView(it)),
+    next: page.next,
+  }
+}
+
+pub data FullLotView { place: Place, arrived: Timestamp, last_space_went: Timestamp }
+
+pub data NightView {
   story: Text,
   full_lots: List<FullLotView>,
   parked: Timestamp,
@@ -67,7 +91,7 @@ data NightView {
   berth: Berth,
 }
 
-data NightsView is Json { nights: List<NightView>, next: Text? }
+pub data NightsView is Json { nights: List<NightView>, next: Text? }
 
 fn NightView.new(night: Night) -> NightView {
   full_lots = night.full_lots.map(full => FullLotView {
@@ -86,9 +110,19 @@ fn NightView.new(night: Night) -> NightView {
 }
 
 fn show_nights(caller: SignedIn<Text>, request: Request, wanted: Wanted) -> NightsView {
-  database.read(request, state => {
-    rows = state.nights.all().under(access.rig_owner(state, caller)).reversed()
-    page = rows.page(wanted.cursor, wanted.limit, (_, night) => NightView(night))
-    NightsView { nights: page.items, next: page.next }
-  })
+  database.read(request, state => nights_view(state, caller, wanted))
+}
+
+pub fn nights_view(state: State, caller: SignedIn<Text>, wanted: Wanted) -> NightsView {
+  claim if succeeds {
+    every shown in result.nights {
+      any key: (Text, Int) {
+        key.0 == caller.id and state.nights.row(key) is some(own) and shown == NightView(own)
+      }
+    }
+  }
+
+  _ = access.own_rig(state, caller)
+  page = access.own_page(caller, state.nights, wanted.cursor, wanted.limit)
+  NightsView { nights: page.items.map(it => NightView(it)), next: page.next }
 }

@@ -8,7 +8,7 @@ import ../access
 import ../game/clock { stamp }
 import ../game/freight { LoadId }
 import ../game/rig { BookingRefusal, most_bookings }
-import ../state { database }
+import ../state { State, database }
 import ../world
 import ./views { LoadView }
 
@@ -18,13 +18,15 @@ pub fn add_routes(edit router: http.Router<Text>) {
   router.write("DELETE /rig/loads/:id", cancel)
 }
 
-data BoardView is Json { now: Timestamp, loads: List<LoadView> }
+pub data BoardView is Json { now: Timestamp, loads: List<LoadView> }
 
 fn show_board(_: Anyone, request: Request) -> BoardView {
-  database.read(request, state => {
-    loads = world.board(state).map(load => LoadView(load))
-    BoardView { now: stamp(state.game().minute), loads }
-  })
+  database.read(request, state => board_view(state))
+}
+
+pub fn board_view(state: State) -> BoardView {
+  loads = world.board(state).map(load => LoadView(load))
+  BoardView { now: stamp(state.game().minute), loads }
 }
 
 data Booking is Json { id: LoadId }

@@ -12,7 +12,7 @@ import ../game/forecast { Forecast }
 import ../game/freight { Dollars }
 import ../game/rig { Rig }
 import ../game/route { BadStep, Step }
-import ../state { database }
+import ../state { State, database }
 import ../world
 import ./views { EntryView, LoadView, MinutesLeft, PaymentView }
 
@@ -23,7 +23,7 @@ pub fn add_routes(edit router: http.Router<Text>) {
   router.read("POST /rig/forecast", show_forecast)
 }
 
-data RigView {
+pub data RigView {
   now: Timestamp,
   name: Text,
   balance: Dollars,
@@ -69,7 +69,11 @@ fn create(caller: SignedIn<Text>, request: Request, new: NewRig) -> Response {
 }
 
 fn show(caller: SignedIn<Text>, request: Request) -> RigView {
-  database.read(request, state => RigView(access.own_rig(state, caller), state.game().minute))
+  database.read(request, state => rig_view(state, caller))
+}
+
+pub fn rig_view(state: State, caller: SignedIn<Text>) -> RigView {
+  RigView(access.own_rig(state, caller), state.game().minute)
 }
 
 type Steps = List<Step> where it.size <= 100, "must have at most 100 steps"
@@ -80,31 +84,36 @@ fn set_route(caller: SignedIn<Text>, request: Request, orders: Orders) -> Respon
     owner = access.rig_to_order(state, tx)
     world.catch_up(edit state, tx.now)
     world.set_route(edit state, owner, orders.route) catch bad { fail refusal(bad) }
-    http.json_of(200, RigView(access.own_rig(state, caller), state.game().minute))
+    http.json_of(200, rig_view(state, caller))
   })
 }
 
-data ForecastLine { entry: format.Flat<EntryView>, minutes_left_to_drive: Int }
+pub data ForecastLine { entry: format.Flat<EntryView>, minutes_left_to_drive: Int }
 
-data ForecastView is Json {
+pub data ForecastView is Json {
   profit: Dollars,
   payments: List<PaymentView>,
   entries: List<ForecastLine>,
 }
 
 fn show_forecast(caller: SignedIn<Text>, request: Request, orders: Orders) -> ForecastView {
-  database.read(request, state => {
-    own = access.own_rig(state, caller)
-    expected = Forecast(own, orders.route, state.game().minute) catch bad { fail refusal(bad) }
-    ForecastView {
-      profit: expected.payments.sum(payment => payment.amount),
-      payments: expected.payments.map(payment => PaymentView(payment)),
-      entries: expected.entries.map(((entry, hours)) => ForecastLine {
-        entry: format.Flat(EntryView(entry)),
-        minutes_left_to_drive: hours.driving_left(),
-      }),
-    }
-  })
+  database.read(request, state => forecast_view(state, caller, orders.route))
+}
+
+pub fn forecast_view(state: State, caller: SignedIn<Text>, steps: [Step]) -> ForecastView {
+  ForecastView(access.own_rig(state, caller), steps, state.game().minute)
+}
+
+fn ForecastView.new(own: Rig, steps: [Step], now: Minute) -> ForecastView {
+  expected = Forecast(own, steps, now) catch bad { fail refusal(bad) }
+  ForecastView {
+    profit: expected.payments.sum(payment => payment.amount),
+    payments: expected.payments.map(payment => PaymentView(payment)),
+    entries: expected.entries.map(((entry, hours)) => ForecastLine {
+      entry: format.Flat(EntryView(entry)),
+      minutes_left_to_drive: hours.driving_left(),
+    }),
+  }
 }
 
 fn refusal(bad: BadStep) -> error.Error {
