@@ -151,3 +151,20 @@ test "a load isn't paid for twice, early or to another rig, or paid for and then
 
   expect broken == "a load is paid for once, as it leaves its rig"
 }
+
+test "a long history that's deleted in batches breaks no rule" {
+  (booked, load) = game_with_haul()
+  var state = copy booked
+  for number in 0..1200 {
+    payment = Payment { at: 0, place: :juniper, reason: :delivery(load, 0), amount: 0 }
+    state.payments.put(("ann", number), payment)
+  }
+
+  while state.payments.count_under("ann") > 0 {
+    expect rule_broken_from(state, "ann", 0, after => {
+      _ = world.remove_player(edit after, "ann", real_time(0))
+    }) is none
+
+    _ = world.remove_player(edit state, "ann", real_time(0))
+  }
+}
