@@ -11,7 +11,7 @@
 2. If it runs out of time, it stops, and I pay for one recovery.
 3. Nobody who arrives after me gets a space that was free when I arrived, nobody takes my space, and a lot never holds more trucks than it has spaces.
 4. Every minute of my logbook is exactly one of driving, working or resting, and what's written there stays written.
-5. A load that I've booked is mine alone, and my balance is the sum of what I was paid and charged.
+5. A load that I've booked is mine alone and is paid for once, and my balance is the sum of what I was paid and charged.
 6. The game comes out the same whether or not I'm watching, and even if the server was down.
 7. Nobody else can give my rig orders, or read my route or my records.
 8. My parked driver never leaves for a road or a dock with no time left to drive.
