@@ -208,6 +208,34 @@ test "the board keeps up with the clock, at any pace, and never goes back" with 
   })
 }
 
+fn game_time() -> Text { anonymous().get("/lots").text_at("now") }
+
+test "a game that's restarted at a slower pace waits no longer than the clock was set back"
+    with scenarios {
+  scenarios.run(main, settings: ["PACE=60"], () => {
+    wait(10500ms)
+    kill()
+    move_clock(-10m)
+    start(["PACE=1"])
+    wait(10m)
+    expect game_time() == "2027-03-01T09:10:00Z"
+    wait(5m)
+    expect game_time() == "2027-03-01T09:15:00Z"
+  })
+}
+
+test "one that's restarted at a faster pace doesn't leap ahead when a slow clock is put right"
+    with scenarios {
+  with_server(() => {
+    kill()
+    move_clock(-24h)
+    start(["PACE=60"])
+    move_clock(24h)
+    wait(10500ms)
+    expect game_time() == "2027-03-01T09:10:00Z"
+  })
+}
+
 test "a rig follows its route while its owner is away" with scenarios {
   with_server(() => {
     ann = sign_up("ann")
