@@ -139,3 +139,44 @@ test "a load that was picked up before its player left stays off the board" {
   while remove_player(edit state, "a", real_time(load.pickup.closes)) {}
   expect state.rigs.size() == 0 and state.bookings.has(load.id)
 }
+
+// What can happen to a server. The machine's clock moves by whole minutes, in either direction.
+type Incident = clock_moves(Shift) | tick | restart(Pace)
+type Shift = Int where -3000 <= it <= 3000
+
+// A plain count of game time, in which each real minute counts once, at the pace that it had.
+data Stopwatch { pace: Int = 1, counted_until: Int = 0, game_minutes: Int = 0 }
+
+fn Stopwatch.count_until(edit self, real_minute: Int) {
+  while @counted_until < real_minute {
+    @counted_until += 1
+    @game_minutes += @pace
+  }
+}
+
+test "each real minute is played once, however the clock and the pace change" (
+  incidents: List<Incident>,
+) {
+  var state = new_game([]), watch = Stopwatch {}, now = 0
+  for incident in incidents {
+    match incident {
+      :clock_moves(minutes) => now += minutes
+      :tick => {
+        play_until(edit state, now)
+        watch.count_until(now)
+        expect state.game().minute <= watch.game_minutes
+        if now == watch.counted_until { expect state.game().minute == watch.game_minutes }
+      }
+      :restart(pace) => {
+        open(edit state, real_time(now), state.game().luck, pace)
+        if pace != watch.pace { watch.count_until(now) }
+        watch.pace = pace
+      }
+    }
+  }
+
+  // Once the clock is past all that it has shown before, the game is running again.
+  watch.count_until(max(now, watch.counted_until) + 1)
+  play_until(edit state, watch.counted_until)
+  expect state.game().minute == watch.game_minutes
+}
