@@ -23,7 +23,7 @@ pub fn open(edit state: State, now: Moment, luck: Luck, pace: Pace) {
   }
 
   game = state.game()
-  state.set_game(Game { ..game, clock: game.clock.at_pace(pace, now), next_tick: now })
+  state.set_game(Game { ..game, clock: game.clock.at_pace(pace, now, game.minute), next_tick: now })
 }
 
 // The background job's step.

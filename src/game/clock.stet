@@ -25,10 +25,13 @@ pub fn GameClock.start_of(self, minute: Minute) -> Moment {
   @started + Duration.from_ms(((minute - @first_minute) * 60_000).ceil_div(@pace))
 }
 
-// A clock that goes on from this one's present minute at another pace.
-pub fn GameClock.at_pace(self, pace: Pace, now: Moment) -> GameClock {
+// A clock that goes on from this one at another pace, for a game that has reached `played`.
+pub fn GameClock.at_pace(self, pace: Pace, now: Moment, played: Minute) -> GameClock {
   if pace == @pace { return self }
-  GameClock { started: now, first_minute: @minute_at(now), pace }
+
+  // If the machine's clock has been set back, the new pace begins when it gets to where it was.
+  started = max(now, max(@started, @start_of(played)))
+  GameClock { started, first_minute: @minute_at(started), pace }
 }
 
 pub fn minute_of(moment: Moment) -> Minute { moment.ms().floor_div(60_000) }
