@@ -531,3 +531,16 @@ test "nor do they hold it through an outage that begins as they leave" with scen
     expect di.get("/rig").text_at("doing.remark") == "Parked in the lot at Marrow City."
   })
 }
+
+test "a start that fails because its port is taken doesn't change the game's pace" with scenarios {
+  with_server(() => {
+    start(["DATA=another_game"])
+    refusal = scenarios.run_command("DATA=data PACE=1440")
+    expect refusal.exit_code == 1 and refusal.stderr.contains("already in use")
+
+    move_clock(1h)
+    start(["DATA=data"])
+    wait(3s)
+    expect game_time() == "2027-03-01T10:00:00Z"
+  })
+}
