@@ -44,6 +44,7 @@ Routes and loads
 
 The server
 - After an outage, the game is played forward through the missed time. Until it has caught up, orders get 503 `catching_up`, and reads show how far it has got.
+- A start that fails, as when its port is taken, doesn't change the game's pace.
 - If the machine's clock is set back, the game waits for it, and a new pace begins only once it's back. A game that has run at a faster pace stays ahead of UTC.
 - Signed-in players see each other's rig names, balances and numbers of deliveries. A name has up to 80 characters, and needn't be unique.
 - Deleting an account deletes its rig and records, frees its space, and puts loads that it hadn't picked up back on the board. It's never refused for `catching_up`: the rig plays on until the game has caught up, and goes then.

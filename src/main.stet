@@ -52,8 +52,10 @@ fn main() {
 
   http_config = http.Config { max_body: 65_536 }
 
-  // Check the settings first, since opening the data may upgrade it, and that can't be undone.
+  // Check the settings and take the port first, since opening the data may upgrade it or change the
+  // game's pace, and that can't be undone.
   http_config.validate(host)
+  config.reserve_port(host, port)
   with saved_state.Store = database.open() {
     luck = Luck { seed: Random.below(1 << 62) }
     database.change(rules.no_caller(), (state, tx) => {
