@@ -8,11 +8,17 @@ spec fn is_accounted_for(was: Rig, rig: Rig, before: Turn, after: Turn) -> Bool 
 
 spec fn records_add_up(was: Rig, rig: Rig, before: Turn, after: Turn) -> Bool {
   after.now == before.now
+    and keeps_its_hours(was.log, rig.log, before.now)
     and pays_once_for_a_tow(was.log, rig.log, before, after)
     and unrecorded_dollars(rig, after) == unrecorded_dollars(was, before)
     and unrecorded_minutes(rig, after) == unrecorded_minutes(was, before)
     and spaces_of_others(rig, after) == spaces_of_others(was, before)
     and after.lot.passing == before.lot.passing
+}
+
+// A turn takes no time, so the driver comes out of it with the hours that they had.
+spec fn keeps_its_hours(was: Logbook, log: Logbook, now: Minute) -> Bool {
+  if was.covers(now) { log.covers(now) and log.hours_at(now) == was.hours_at(now) } else { true }
 }
 
 spec fn unrecorded_dollars(rig: Rig, turn: Turn) -> Int {

@@ -94,8 +94,10 @@ pub fn Logbook.open_entry(self, now: Minute) -> Entry {
   Entry { from: @since, to: now, activity: @activity }
 }
 
+pub spec fn Logbook.covers(self, now: Minute) -> Bool { @since <= now <= (@until else now) }
+
 pub spec fn Logbook.is_out_of_time(self, now: Minute) -> Bool {
-  @since <= now <= (@until else now) and @hours_at(now).driving_left() == 0
+  @covers(now) and @hours_at(now).driving_left() == 0
 }
 
 pub spec fn Logbook.is_parked_out_of_time(self, now: Minute) -> Bool {
