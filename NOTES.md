@@ -5,6 +5,12 @@
 - **What if the preferred lot and every fallback are full?** The driver sleeps on the ramp of the last one, and pays a ticket that costs less than a recovery.
 - **Does "strictly by arrival time" mean a waiting list?** Here it doesn't. A truck that finds a lot full moves on or beds down on the ramp, and a space that comes free later goes to the next truck to arrive.
 - **Who is "everyone" that fills the lots?** The players, and also passing trucks that the game makes up, so that a game with three players still has full lots. Both get spaces by the same rule.
+- **Should a driver who's asleep at a fallback stay there if their first route is sent again?** Now they wake, give up the space and their unbroken rest, and try the preferred lot again. Staying would be kinder, but then a player couldn't ask for that second try.
+- **Should a driver who has no time left at a full lot take its ramp?** Now they do only if it's their last choice. With a fallback left they're recovered, so listing one costs $750 in place of $250.
+- **Who wins an exact tie for a space?** The owner with the lower id, which is the older account, every time. It could be whoever gave the order first, or a draw.
+- **May one person run several rigs?** Nothing stops it, and holding a load costs nothing until it's canceled or missed on a route. So about 19 accounts can empty the board, and deleting one wipes its debts. Charging for every booked load whose pickup closes would put a price on it, but only invitations would stop it.
+- **Should a quick game pause while the server is off?** Now it runs on at its last pace, so at `PACE=1440` a night off is over a year of the game.
+- **What if the machine's clock was far ahead, and is put right?** The game has played that time, and stands still until the clock gets there, even if that takes a year. It could go on from where it is, and stay that far ahead of UTC.
 
 ## Rules that must always hold
 1. My truck never drives past its daily or weekly limit.
@@ -28,7 +34,7 @@ Parking
 Hours
 - Waiting at a dock, loading, unloading and being towed are work. Work may go on past the 14 hours, and a short rest doesn't pause them.
 - A rig that's parked in its dock's town stays parked until the window is open and the driver has time to drive, even if that misses the pickup or makes the delivery late. A driver who hasn't parked works the dock with or without time left.
-- A rest's `hours` include what the driver has already rested there, so sending the same route again changes nothing.
+- A rest's `hours` include what the driver has already rested there, so sending back the route that `GET /rig` shows costs no sleep, space or ticket. Any route starts from its first step, even one that the rig has taken before.
 - A parked driver with no time left keeps their berth and their unbroken rest until they have some, with no second ticket. What counts is the minute that they would leave, and one with a minute left sets off.
 - A `go` or `rest` to where the rig is parked needs no time left, except in the yard, where it waits for some.
 - A wrecker takes 90 minutes, and a minute a mile to the yard at the nearer end of the road. The driver rests there until they may drive, and then goes on with the route. If they were heading for a rest, they take it there.
@@ -45,6 +51,6 @@ Routes and loads
 The server
 - After an outage, the game is played forward through the missed time. Until it has caught up, orders get 503 `catching_up`, and reads show how far it has got.
 - A start that fails, as when its port is taken, doesn't change the game's pace.
-- If the machine's clock is set back, the game waits for it, and a new pace begins only once it's back. A game that has run at a faster pace stays ahead of UTC.
+- If the machine's clock is set back, the game waits for it, and a new pace begins only once it's back. A game that has run at a faster pace stays ahead of UTC, less up to a minute for each change of pace.
 - Signed-in players see each other's rig names, balances and numbers of deliveries. A name has up to 80 characters, and needn't be unique.
 - Deleting an account deletes its rig and records, frees its space, and puts loads that it hadn't picked up back on the board. It's never refused for `catching_up`: the rig plays on until the game has caught up, and goes then.
