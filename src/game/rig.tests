@@ -1,3 +1,4 @@
+import ../api/words
 import ./clock { day, hour }
 import ./forecast { Forecast }
 
@@ -207,25 +208,25 @@ fn tuesday(at_hour: Int, minutes: Int = 0) -> Minute { monday(at_hour, minutes) 
 
 fn wednesday(at_hour: Int, minutes: Int = 0) -> Minute { tuesday(at_hour, minutes) + day }
 
-fn road_to_town(minutes: Int) -> Activity {
-  :driving(Road { from: :twin_silos, to: :marrow_city, miles: minutes }, 0)
+fn road_to(place: Place, minutes: Int) -> Activity {
+  :driving(Road { from: :juniper, to: place, miles: minutes }, 0)
 }
 
 // How many minutes of each limit a driver has used.
 data Used { today: Int = 9 * hour, shift: Int = 12 * hour, week: Int = 9 * hour }
 
-// A rig on its last road, which reaches Marrow City on Monday at 20:00.
-fn nearing_town(used: Used) -> Trip {
-  var log = Logbook(:twin_silos, 0), earlier = used.week - used.today
+// A rig on its last road, which will have used that much when it arrives.
+fn nearing(place: Place, used: Used, arrival: Minute = monday(20)) -> Trip {
+  var log = Logbook(:juniper, 0), earlier = used.week - used.today
   for days_ago in reverse 1..earlier.ceil_div(660) + 1 {
     (start, minutes) = (monday(8) - days_ago * day, min(earlier, 660))
-    _ = log.begin(road_to_town(minutes), start, start + minutes)
-    _ = log.begin(:parked(:twin_silos, :yard), start + minutes, none)
+    _ = log.begin(road_to(place, minutes), start, start + minutes)
+    _ = log.begin(:parked(:juniper, :yard), start + minutes, none)
     earlier -= minutes
   }
 
-  _ = log.begin(:waiting(:twin_silos, 0), monday(20) - used.shift, none)
-  _ = log.begin(road_to_town(used.today), monday(20) - used.today, monday(20))
+  _ = log.begin(:waiting(:juniper, 0), arrival - used.shift, none)
+  _ = log.begin(road_to(place, used.today), arrival - used.today, arrival)
   var trip = Trip { rig: Rig { name: "Mule", log } }
   trip.move_to(log.since)
   trip
@@ -233,7 +234,7 @@ fn nearing_town(used: Used) -> Trip {
 
 // That rig once it has parked, with nothing yet in its records.
 fn parked_in_town(berth: Berth = :lot, used: Used = Used {}) -> Trip {
-  var trip = nearing_town(used)
+  var trip = nearing(:marrow_city, used)
   if berth is :ramp { trip.full = [:marrow_city] }
   trip.run_until(monday(20))
   if berth is :yard { trip.rig.park(edit trip.turn, :yard) }
@@ -337,7 +338,7 @@ test "a driver who has used up the week keeps their space for all 34 hours" {
 }
 
 test "a driver who drives into town with no time left still works the dock" {
-  var trip = nearing_town(Used { today: 11 * hour, week: 11 * hour })
+  var trip = nearing(:marrow_city, Used { today: 11 * hour, week: 11 * hour })
   trip.carry_to_town(monday(12), monday(23))
   trip.follow([:deliver(7)])
   expect trip.turn.entries[1] == Entry { from: monday(20), to: monday(21, 15), activity: unloading }
@@ -452,4 +453,70 @@ test "that holds at the edge of each limit, in each berth and for both kinds of 
     opens: each(0, 1, 599, 600, 2039, 2040, 2041),
     open_for: each(0, 2100),
   }.check()
+}
+
+// The shift began on Monday at 08:00, and the lots at Marrow City and Twin Silos are full. The rig
+// loads in the city until `loaded`, and is then to rest and deliver.
+fn rest_after_loading(loaded: Minute, rest: Rest, week: Int = 9 * hour) -> Trip {
+  arrival = loaded - 75
+  var trip = nearing(:marrow_city, Used { shift: arrival - monday(8), week }, arrival)
+  trip.full = [:marrow_city, :twin_silos]
+  trip.book_from_town(arrival, arrival)
+  trip.order([:pick_up(7), :rest(rest), :deliver(7)])
+  trip
+}
+
+const city_or_silos = Rest { at: :marrow_city, fallbacks: [:twin_silos] }
+
+// The rig's last line is a stay on the ramp at Marrow City, and it has paid for that alone.
+fn Trip.expect_night_on_ramp(edit self, from: Minute, to: Minute) {
+  @run_until(to)
+  expect @turn.entries.last() == Entry { from, to, activity: :parked(:marrow_city, :ramp) }
+  expect @money() == [(from, -250)] and @rig.log.activity is :driving(_, _)
+}
+
+test "a driver with no time left at a full lot takes its ramp, though a fallback remains" {
+  var trip = rest_after_loading(monday(22, 15), city_or_silos)
+  trip.expect_night_on_ramp(monday(22, 15), tuesday(8, 15))
+  [night] = trip.turn.nights else panic("there was one night")
+  expect night.full_lots.map(it => it.place) == [:marrow_city] and night.berth == :ramp
+  expect words.night(night)
+    .ends_with(" With no time to go on, you slept on the ramp and got a ticket.")
+}
+
+test "if it's the week that's used up, they stay on the ramp for 34 hours on one ticket" {
+  var trip = rest_after_loading(monday(20), city_or_silos, week: 60 * hour)
+  trip.expect_night_on_ramp(monday(20), wednesday(6))
+}
+
+test "they stay until the rest's set time" {
+  var trip =
+    rest_after_loading(monday(22, 15), Rest { ..city_or_silos, until: clock.stamp(tuesday(13)) })
+  trip.expect_night_on_ramp(monday(22, 15), tuesday(13))
+}
+
+test "a driver who reaches a full fallback in their last minute takes the whole rest on its ramp" {
+  var trip = nearing(:twin_silos, Used { today: 660 - 35, week: 660 - 35 })
+  trip.full = [:marrow_city, :twin_silos]
+  rest = Rest { at: :twin_silos, fallbacks: [:marrow_city, :big_als], hours: 12 }
+  trip.order([:rest(rest), :go(:juniper)])
+  trip.expect_night_on_ramp(monday(20, 35), tuesday(8, 35))
+  [night] = trip.turn.nights else panic("there was one night")
+  expect night.full_lots.map(it => it.place) == [:twin_silos, :marrow_city] and night.berth == :ramp
+  expect words.night(night).contains("no time to go on")
+}
+
+test "a driver with a minute left sets off for the fallback, and is towed back" {
+  var trip = rest_after_loading(monday(21, 59), city_or_silos)
+  trip.run_until(tuesday(0))
+  expect trip.money() == [(monday(22), -755)] and trip.payments().has((:recovery(1), -755))
+  expect trip.rig.log.activity == :parked(:marrow_city, :yard)
+}
+
+test "one who has to drive from the dock to their rest with no time left is recovered there" {
+  fallbacks: List<Place> = if each(false, true) { [:marrow_city] } else { [] }
+  var trip = rest_after_loading(monday(22, 15), Rest { at: :twin_silos, fallbacks })
+  trip.run_until(tuesday(0))
+  expect trip.money() == [(monday(22, 15), -750)] and trip.turn.nights.is_empty()
+  expect trip.rig.log.activity == :parked(:marrow_city, :yard)
 }
