@@ -17,11 +17,18 @@ fn audit_logbook(career: Career) -> Int {
   var busiest_week = 0
   var tows = List<Int>()
   var shift_began: Int? = none
+  full_lots = career.nights.flat_map(night => night.full_lots)
   for index, entry in career.entries {
     expect entry.from == minute and (entry.to > minute or index == career.entries.size - 1)
+    is_out_of_time = today == 660 or this_week == 3600 or minute - (shift_began else minute) >= 840
     if entry.activity is :towed(_) {
-      expect today == 660 or this_week == 3600 or minute - (shift_began else minute) >= 840
+      expect is_out_of_time
       tows.push(minute)
+    }
+
+    // A driver who finds a lot full with no time left sleeps on its ramp.
+    for full in full_lots.filter(it => it.arrived == minute) {
+      if is_out_of_time { expect entry.activity == :parked(full.place, :ramp) }
     }
 
     // Whatever a parked driver leaves for, they have time to drive.

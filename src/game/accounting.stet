@@ -10,6 +10,7 @@ spec fn records_add_up(was: Rig, rig: Rig, before: Turn, after: Turn) -> Bool {
   after.now == before.now
     and keeps_its_hours(was.log, rig.log, before.now)
     and pays_once_for_a_tow(was.log, rig.log, before, after)
+    and beds_down_if_out_of_time(was, rig, before, after)
     and unrecorded_dollars(rig, after) == unrecorded_dollars(was, before)
     and unrecorded_minutes(rig, after) == unrecorded_minutes(was, before)
     and spaces_of_others(rig, after) == spaces_of_others(was, before)
@@ -45,6 +46,27 @@ spec fn pays_once_for_a_tow(was: Logbook, log: Logbook, before: Turn, after: Tur
   } else {
     recoveries(after) == recoveries(before)
   }
+}
+
+spec fn tickets(turn: Turn) -> Int { turn.payments.count(it => it.reason is :ticket) }
+
+spec fn full_lots_found(rig: Rig, turn: Turn) -> Int {
+  rig.full_lots.size + turn.nights.sum(it => it.full_lots.size)
+}
+
+// A driver who comes off a road or a dock with no time left, and finds the lot full, ends the turn
+// on its ramp with one ticket.
+spec fn beds_down_if_out_of_time(was: Rig, rig: Rig, before: Turn, after: Turn) -> Bool {
+  if not is_spent(was.log, before.now) { return true }
+  if full_lots_found(rig, after) == full_lots_found(was, before) {
+    tickets(after) == tickets(before)
+  } else {
+    rig.log.activity == :parked(was.place(), :ramp) and tickets(after) == tickets(before) + 1
+  }
+}
+
+spec fn is_spent(log: Logbook, now: Minute) -> Bool {
+  log.is_out_of_time(now) and log.hours_at(now).rested == 0
 }
 
 // The prices in README.md.
