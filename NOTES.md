@@ -6,7 +6,6 @@
 - **Does "strictly by arrival time" mean a waiting list?** Here it doesn't. A truck that finds a lot full moves on or beds down on the ramp, and a space that comes free later goes to the next truck to arrive.
 - **Who is "everyone" that fills the lots?** The players, and also passing trucks that the game makes up, so that a game with three players still has full lots. Both get spaces by the same rule.
 - **Should a driver who's asleep at a fallback stay there if their first route is sent again?** Now they wake, give up the space and their unbroken rest, and try the preferred lot again. Staying would be kinder, but then a player couldn't ask for that second try.
-- **Should a driver who has no time left at a full lot take its ramp?** Now they do only if it's their last choice. With a fallback left they're recovered, so listing one costs $750 in place of $250.
 - **Who wins an exact tie for a space?** The owner with the lower id, which is the older account, every time. It could be whoever gave the order first, or a draw.
 - **May one person run several rigs?** Nothing stops it, and holding a load costs nothing until it's canceled or missed on a route. So about 19 accounts can empty the board, and deleting one wipes its debts. Charging for every booked load whose pickup closes would put a price on it, but only invitations would stop it.
 - **Should a quick game pause while the server is off?** Now it runs on at its last pace, so at `PACE=1440` a night off is over a year of the game.
@@ -14,13 +13,14 @@
 
 ## Rules that must always hold
 1. My truck never drives past its daily or weekly limit.
-2. If it runs out of time, it stops, and I pay for one recovery.
+2. If it runs out of time on a road, or must drive on from a junction or a dock with none left, it stops, and I pay for one recovery.
 3. Nobody who arrives after me gets a space that was free when I arrived, nobody takes my space, and a lot never holds more trucks than it has spaces.
 4. Every minute of my logbook is exactly one of driving, working or resting, and what's written there stays written.
 5. A load that I've booked is mine alone and is paid for once, and my balance is the sum of what I was paid and charged.
 6. The game comes out the same whether or not I'm watching, and even if the server was down.
 7. Nobody else can give my rig orders, or read my route or my records.
 8. My parked driver never leaves for a road or a dock with no time left to drive.
+9. If I try a full lot with no time left, I get its ramp and one ticket, never a recovery.
 
 ## Other rules
 
@@ -29,7 +29,7 @@ Parking
 - Passing trucks arrive from 16:00 to 01:00, and stay ten hours.
 - At the end of its route, a driver tries the lot where they are, or else takes its ramp and the ticket. Once they've rested ten hours, the rig waits in that place's yard, which is free and takes no space. A new rig starts in the yard too.
 - A longer rest holds its space or ramp for 34 hours at most, and goes on in the yard.
-- A night's account is written when the rig next parks.
+- A night's account is written when the rig next parks. If it ends on a ramp with no time left, it says that there was no time to go on, whether or not a fallback remained.
 
 Hours
 - Waiting at a dock, loading, unloading and being towed are work. Work may go on past the 14 hours, and a short rest doesn't pause them.
@@ -38,7 +38,7 @@ Hours
 - A parked driver with no time left keeps their berth and their unbroken rest until they have some, with no second ticket. What counts is the minute that they would leave, and one with a minute left sets off.
 - A `go` or `rest` to where the rig is parked needs no time left, except in the yard, where it waits for some.
 - A wrecker takes 90 minutes, and a minute a mile to the yard at the nearer end of the road. The driver rests there until they may drive, and then goes on with the route. If they were heading for a rest, they take it there.
-- A driver who has to leave a dock or a full lot with no time left is recovered on the spot.
+- A driver who has to leave a junction or a dock with no time left is recovered on the spot, even if that place is one of their next rest's fallbacks. One with a minute left at a full lot sets off for the next fallback.
 
 Routes and loads
 - New orders wake a parked or waiting rig at once. Any other first finishes its road, its dock work or its tow.

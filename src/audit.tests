@@ -26,9 +26,13 @@ fn audit_logbook(career: Career) -> Int {
       tows.push(minute)
     }
 
-    // A driver who finds a lot full with no time left sleeps on its ramp.
+    // A driver who finds a lot full with no time left sleeps on its ramp, and the account says why.
     for full in full_lots.filter(it => it.arrived == minute) {
       if is_out_of_time { expect entry.activity == :parked(full.place, :ramp) }
+    }
+
+    for night in career.nights.filter(it => it.parked == minute) {
+      expect night.no_time_to_go_on == (is_out_of_time and night.berth is :ramp)
     }
 
     // Whatever a parked driver leaves for, they have time to drive.

@@ -45,6 +45,8 @@ pub fn night(account: Night) -> Text {
   (place, time) = (account.place.title, time_of_day(account.parked))
   ending = match account.berth {
     :lot => "At {time} you found a space at {place}."
+    :ramp if account.no_time_to_go_on =>
+      "With no time to go on, you slept on the ramp and got a ticket."
     :ramp => "With nowhere left to try, you slept on the ramp and got a ticket."
     :yard =>
       "Your time ran out before you found a space, and at {time} a wrecker left you at {place}."

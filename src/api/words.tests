@@ -9,6 +9,15 @@ test "a night's story names each full lot, and how it ended" {
       + "At 00:05 you found a space at Twin Silos."
 }
 
+test "a night on the ramp says whether it was the lots or the time that ran out" {
+  full_lots: List<FullLot> = [FullLot { place: :big_als, arrived: 1340, last_space_went: 1340 }]
+  on_ramp = Night { full_lots, parked: 1340, place: :big_als, berth: :ramp }
+  expect night(on_ramp)
+    .ends_with(" With nowhere left to try, you slept on the ramp and got a ticket.")
+  expect night(Night { ..on_ramp, no_time_to_go_on: true })
+    .ends_with(" With no time to go on, you slept on the ramp and got a ticket.")
+}
+
 test duration {
   59  => "59 min"
   125 => "2 h 05 min"

@@ -13,7 +13,7 @@ fn Rig.take_rest(edit self, edit turn: Turn, rest: Rest) -> Progress {
   if not @head_for(edit turn, rest.at) { return :busy }
 
   if @log.activity is not :parked(_, _) and not @try_lot(edit turn) {
-    if rest.fallbacks.first() is some(next) {
+    if rest.fallbacks.first() is some(next) and @log.hours_at(turn.now).driving_left() > 0 {
       @route[0] = :rest(Rest { ..rest, at: next, fallbacks: rest.fallbacks[1..] })
       return :next_step
     }
@@ -63,7 +63,14 @@ fn Rig.park(edit self, edit turn: Turn, berth: Berth) {
   @begin(edit turn, :parked(@place(), berth), none)
   full_lots = replace(edit @full_lots, [])
   if not full_lots.is_empty() {
-    turn.nights.push(Night { full_lots, parked: turn.now, place: @place(), berth })
+    no_time_to_go_on = berth is :ramp and @log.hours_at(turn.now).driving_left() == 0
+    turn.nights.push(Night {
+      full_lots,
+      parked: turn.now,
+      place: @place(),
+      berth,
+      no_time_to_go_on,
+    })
   }
 }
 

@@ -18,4 +18,10 @@ pub data FullLot { place: Place, arrived: Minute, last_space_went: Minute }
 
 // A search for a space in which at least one lot was full, and where it ended. If that's the yard,
 // the rig ran out of time on the way.
-pub data Night { full_lots: List<FullLot>, parked: Minute, place: Place, berth: Berth }
+pub data Night {
+  full_lots: List<FullLot>,
+  parked: Minute,
+  place: Place,
+  berth: Berth,
+  no_time_to_go_on: Bool = false,  // whether the driver took the ramp with no time left
+}

@@ -124,6 +124,10 @@ fn Rig.carry_on(edit self, edit turn: Turn) {
     invariant is_accounted_for(old self, self, old turn, turn)
     invariant @log.activity is not :towed(_)
     invariant if old @log.activity is :parked(_, _) { @log == old @log }
+    invariant if is_spent(old @log, turn.now) { @log == old @log }
+    invariant if is_spent(old @log, turn.now) {
+      full_lots_found(self, turn) == full_lots_found(old self, old turn)
+    }
 
     progress = match step {
       :go(place) => if @head_for(edit turn, place) { @finish_step() } else { Progress.busy }
