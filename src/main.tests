@@ -340,6 +340,32 @@ test "the fourth rig into a lot of three comes back to its logbook, its bills an
   })
 }
 
+test "adding a step to a route doesn't wake a driver who's asleep at its fallback" with scenarios {
+  with_server(() => {
+    players = ["ann", "bo", "cy", "di"].map(sign_up)
+    for player in players { _ = add_rig(player, "Mule") }
+    for player in reverse players {
+      _ = player.put("/rig/route", night_in_town)
+      wait(1m)
+    }
+
+    wait(10h, jumps: 10)
+    ann = players[0]
+    asleep = ann.get("/rig")
+    expect asleep.text_at("doing.remark") == "Parked in the lot at Twin Silos."
+
+    longer = night_in_town.replace("}}]}", `}},{"go":"juniper"}]}`)
+    forecast = ann.post("/rig/forecast", longer)
+    expect forecast.text_at("entries.0.from") == asleep.text_at("doing.from")
+    expect forecast.int_at("entries.0.minutes") == 600
+
+    expect ann.put("/rig/route", longer).status() == 200
+    rig = ann.get("/rig")
+    expect rig.json_at("doing") == asleep.json_at("doing")
+    expect rig.text_at("route.0.rest.at") == "twin_silos" and rig.int_at("route.size") == 2
+  })
+}
+
 test "everyone sees how full the lots are, and who has earned most" with scenarios {
   with_server(() => {
     (ann, bo) = (sign_up("ann"), sign_up("bo"))

@@ -520,3 +520,59 @@ test "one who has to drive from the dock to their rest with no time left is reco
   expect trip.money() == [(monday(22, 15), -750)] and trip.turn.nights.is_empty()
   expect trip.rig.log.activity == :parked(:marrow_city, :yard)
 }
+
+// A rig that has been parked at Twin Silos since 14:51, with time left, and it's now 21:52.
+fn asleep_at_silos(berth: Berth) -> Trip {
+  var trip = nearing(:twin_silos, Used { today: 200, shift: 200, week: 200 }, monday(14, 51))
+  if berth is :ramp { trip.full = [:twin_silos] }
+  trip.run_until(monday(14, 51))
+  if berth is :yard { trip.rig.park(edit trip.turn, :yard) }
+  trip.run_until(monday(21, 52))
+  trip.turn.entries.clear()
+  trip
+}
+
+const city_then_silos = Step.rest(Rest { at: :marrow_city, fallbacks: [:twin_silos, :juniper] })
+
+test "a driver who's asleep at a fallback of a new route's first rest takes that rest there" {
+  berth = each(Berth.lot, Berth.ramp)
+  var trip = asleep_at_silos(berth)
+  steps: List<Step> = [city_then_silos, :go(:juniper)]
+  expected = Forecast(trip.rig, steps, monday(21, 52))
+  trip.order(steps)
+  expect trip.rig.route == [:rest(Rest { at: :twin_silos, fallbacks: [:juniper] }), :go(:juniper)]
+
+  trip.run_until(tuesday(2, 21))
+  road = Road { from: :twin_silos, to: :juniper, miles: 90 }
+  expect trip.turn.entries == [
+    Entry { from: monday(14, 51), to: tuesday(0, 51), activity: :parked(:twin_silos, berth) },
+    Entry { from: tuesday(0, 51), to: tuesday(2, 21), activity: :driving(road, 0) },
+  ]
+  expect trip.money() == if berth is :ramp { [(monday(14, 51), -250)] } else { [] }
+  expect expected.entries[..2].map(((entry, _)) => entry) == trip.turn.entries
+  expect expected.payments.map(it => it.reason) == [:fuel(90)]
+}
+
+test "they set off if it isn't a fallback, if the route begins with a go, or from the yard" {
+  elsewhere = Step.rest(Rest { at: :marrow_city, fallbacks: [:juniper] })
+  cases: List<(Berth, List<Step>)> = [
+    (:lot, [elsewhere]),
+    (:lot, [:go(:marrow_city), city_then_silos]),
+    (:lot, [:go(:twin_silos), city_then_silos]),
+    (:yard, [city_then_silos]),
+  ]
+  (berth, steps) = each(cases)
+  var trip = asleep_at_silos(berth)
+  trip.order(steps + [:go(:juniper)])
+  expect trip.rig.log.activity
+    == :driving(Road { from: :twin_silos, to: :marrow_city, miles: 35 }, 0)
+  expect trip.rig.log.since == monday(21, 52)
+}
+
+test "a rig that's on the road to a fallback, or waiting at its dock, tries the preferred lot" {
+  var trip = trip_with_load(opens: 800)
+  trip.order(haul)
+  trip.run_until(each(100, 200))
+  trip.follow([:rest(Rest { at: :big_als, fallbacks: [:marrow_city] })])
+  expect trip.stays() == [(:big_als, :lot, 600)]
+}
