@@ -84,3 +84,29 @@ fn Rig.stay_parked(edit self, edit turn: Turn, until: Minute) {
     @begin(edit turn, @log.activity, min(until, must_leave))
   }
 }
+
+// Whether the driver is in a lot or on a ramp at one of these places, with some of the rest to go.
+spec fn is_mid_rest(log: Logbook, places: [Place], rest: Rest, now: Minute) -> Bool {
+  log.activity is :parked(place, :lot | :ramp)
+    and places.has(place)
+    and log.covers(now)
+    and now < waking_time(log, rest, now)
+}
+
+// The end of the rest, or of the 34 hours that anyone may stay.
+spec fn waking_time(log: Logbook, rest: Rest, now: Minute) -> Int {
+  slept_enough = now - log.hours_at(now).rested + rest.hours * 60
+  set_time = if rest.until is some(until) {
+    until.moment().micros().ceil_div(60_000_000)
+  } else {
+    now
+  }
+
+  min(max(slept_enough, set_time), log.since + 2040)
+}
+
+spec fn sleeps_on(was: Logbook, log: Logbook, rest: Rest, now: Minute) -> Bool {
+  log.activity == was.activity
+    and log.since == was.since
+    and log.until == waking_time(was, rest, now)
+}

@@ -98,6 +98,13 @@ pub fn Rig.take_turn(edit self, edit turn: Turn) {
 pub fn Rig.set_route(edit self, edit turn: Turn, steps: [Step]) {
   claim is_accounted_for(old self, self, old turn, turn)
 
+  // A driver who's asleep in a place that the first step names isn't woken to look for a bed.
+  claim if succeeds
+      and steps.first() is some(:rest(rest))
+      and is_mid_rest(old @log, [rest.at] + rest.fallbacks, rest, turn.now) {
+    sleeps_on(old @log, @log, rest, turn.now)
+  }
+
   in_trailer = if @log.activity is :unloading(_, _) { none } else { @trailer?.id }
   route.validate(steps, @booked.map(load => load.id), in_trailer, turn.now)
   @route = steps

@@ -381,17 +381,17 @@ data Layover {
 type Spare = Int where 0 <= it <= 100
 type Delay = Int where 0 <= it <= 2100
 
-fn Layover.used(self) -> Used {
-  match @limit {
-    :day => Used { today: 660 - @spare, week: 660 - @spare }
-    :shift => Used { shift: 840 - @spare }
-    :week => Used { week: 3600 - @spare }
+fn Limit.leaving(self, spare: Spare) -> Used {
+  match self {
+    :day => Used { today: 660 - spare, week: 660 - spare }
+    :shift => Used { shift: 840 - spare }
+    :week => Used { week: 3600 - spare }
   }
 }
 
 // The minutes from parking until the window is open and the driver has time, by NOTES.md's rules.
 fn Layover.wait(self) -> Int {
-  used = @used()
+  used = @limit.leaving(@spare)
   var rested = max(@ordered, @opens)
   while (rested < 600 and (used.today == 660 or used.shift + rested >= 840))
       or (rested < 2040 and used.week == 3600) {
@@ -402,7 +402,7 @@ fn Layover.wait(self) -> Int {
 }
 
 fn Layover.check(self) {
-  var trip = parked_in_town(@berth, @used())
+  var trip = parked_in_town(@berth, @limit.leaving(@spare))
   (opens, closes) = (monday(20, @opens), monday(20, max(@ordered, @opens) + @open_for))
   if @is_pickup { trip.book_from_town(opens, closes) } else { trip.carry_to_town(opens, closes) }
   trip.order([:rest(Rest { at: :marrow_city, hours: 48 })])
@@ -575,4 +575,41 @@ test "a rig that's on the road to a fallback, or waiting at its dock, tries the 
   trip.run_until(each(100, 200))
   trip.follow([:rest(Rest { at: :big_als, fallbacks: [:marrow_city] })])
   expect trip.stays() == [(:big_als, :lot, 600)]
+}
+
+type Nap = Int where 1 <= it <= 40
+
+// A driver has been parked in Marrow City for `slept` minutes, with `spare` left of one limit when
+// they parked. They're sent a rest that lists it between some other lots.
+data Reroute {
+  is_on_ramp: Bool,
+  limit: Limit,
+  spare: Spare,
+  slept: Delay,
+  hours: Nap,
+  until: Delay?,
+  lots: List<Place>,
+  position: u8,
+}
+
+test "wherever a first rest lists the driver's own lot, it's as if the list began there" (
+  case: Reroute,
+) {
+  berth: Berth = if case.is_on_ramp { :ramp } else { :lot }
+  var listed = parked_in_town(berth, case.limit.leaving(case.spare))
+  listed.order([:rest(Rest { at: :marrow_city, hours: 48 })])
+  listed.run_until(monday(20, case.slept % 2040))
+  var preferred = copy listed
+
+  var lots = Set.of(case.lots).keys().filter(it => it != :marrow_city)
+  here = case.position % (lots.size + 1)
+  lots.insert(here, :marrow_city)
+  until = case.until.map(it => clock.stamp(monday(20, it)))
+  rest = Rest { at: lots[0], fallbacks: lots[1..], hours: case.hours, until }
+  listed.order([:rest(rest), :go(:big_als)])
+  preferred.order([
+    :rest(Rest { ..rest, at: :marrow_city, fallbacks: lots[here + 1..] }),
+    :go(:big_als),
+  ])
+  expect listed.rig == preferred.rig and listed.turn == preferred.turn
 }
