@@ -5,7 +5,6 @@
 - **What if the preferred lot and every fallback are full?** The driver sleeps on the ramp of the last one, and pays a ticket that costs less than a recovery.
 - **Does "strictly by arrival time" mean a waiting list?** Here it doesn't. A truck that finds a lot full moves on or beds down on the ramp, and a space that comes free later goes to the next truck to arrive.
 - **Who is "everyone" that fills the lots?** The players, and also passing trucks that the game makes up, so that a game with three players still has full lots. Both get spaces by the same rule.
-- **Should a driver who's asleep at a fallback stay there if their first route is sent again?** Now they wake, give up the space and their unbroken rest, and try the preferred lot again. Staying would be kinder, but then a player couldn't ask for that second try.
 - **Who wins an exact tie for a space?** The owner with the lower id, which is the older account, every time. It could be whoever gave the order first, or a draw.
 - **May one person run several rigs?** Nothing stops it, and holding a load costs nothing until it's canceled or missed on a route. So about 19 accounts can empty the board, and deleting one wipes its debts. Charging for every booked load whose pickup closes would put a price on it, but only invitations would stop it.
 - **Should a quick game pause while the server is off?** Now it runs on at its last pace, so at `PACE=1440` a night off is over a year of the game.
@@ -21,6 +20,7 @@
 7. Nobody else can give my rig orders, or read my route or my records.
 8. My parked driver never leaves for a road or a dock with no time left to drive.
 9. If I try a full lot with no time left, I get its ramp and one ticket, never a recovery.
+10. A new route never wakes my driver to look for a bed, if its first step is a rest that names the lot or ramp where they're sleeping.
 
 ## Other rules
 
@@ -34,14 +34,14 @@ Parking
 Hours
 - Waiting at a dock, loading, unloading and being towed are work. Work may go on past the 14 hours, and a short rest doesn't pause them.
 - A rig that's parked in its dock's town stays parked until the window is open and the driver has time to drive, even if that misses the pickup or makes the delivery late. A driver who hasn't parked works the dock with or without time left.
-- A rest's `hours` include what the driver has already rested there, so sending back the route that `GET /rig` shows costs no sleep, space or ticket. Any route starts from its first step, even one that the rig has taken before.
+- A rest's `hours` include what the driver has already rested there, so sending back the route that `GET /rig` shows costs no sleep, space or ticket. If they've rested enough already, the step is over at once. Any route starts from its first step, even one that the rig has taken before.
 - A parked driver with no time left keeps their berth and their unbroken rest until they have some, with no second ticket. What counts is the minute that they would leave, and one with a minute left sets off.
 - A `go` or `rest` to where the rig is parked needs no time left, except in the yard, where it waits for some.
 - A wrecker takes 90 minutes, and a minute a mile to the yard at the nearer end of the road. The driver rests there until they may drive, and then goes on with the route. If they were heading for a rest, they take it there.
 - A driver who has to leave a junction or a dock with no time left is recovered on the spot, even if that place is one of their next rest's fallbacks. One with a minute left at a full lot sets off for the next fallback.
 
 Routes and loads
-- New orders wake a parked or waiting rig at once. Any other first finishes its road, its dock work or its tow.
+- A parked or waiting rig acts on new orders at once. Any other first finishes its road, its dock work or its tow.
 - A route is refused if its loads are in an impossible order, but not for being late or short of hours. It has at most 100 steps, and a rest lasts at most a year.
 - A load is posted every 15 minutes, however many play, and stays on the board until it's booked or its pickup closes. Reaching a dock in the minute that it closes is on time.
 - A missed pickup is charged at the rig's next stop or junction while that step is in progress, or when its parked driver would have left, and both of the load's steps are dropped. A booked load that's on no route stays booked until it's canceled.

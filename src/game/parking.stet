@@ -9,16 +9,15 @@ const longest_stay = weekly_rest
 fn Rig.take_rest(edit self, edit turn: Turn, rest: Rest) -> Progress {
   proved require @log.activity is not :towed(_)
   claim is_accounted_for(old self, self, old turn, turn)
+  claim if is_mid_rest(old @log, [rest.at], rest, turn.now) {
+    result is :busy and sleeps_on(old @log, @log, rest, turn.now)
+  }
 
   if not @head_for(edit turn, rest.at) { return :busy }
 
-  if @log.activity is not :parked(_, _) and not @try_lot(edit turn) {
-    if rest.fallbacks.first() is some(next) and @log.hours_at(turn.now).driving_left() > 0 {
-      @route[0] = :rest(Rest { ..rest, at: next, fallbacks: rest.fallbacks[1..] })
-      return :next_step
-    }
-
-    @park_on_ramp(edit turn)
+  if not @bed_down(edit turn, has_fallback: not rest.fallbacks.is_empty()) {
+    @route[0] = :rest(rest.from_fallback(0))
+    return :next_step
   }
 
   end = rest.end(began: turn.now - @log.hours_at(turn.now).rested)
@@ -27,12 +26,20 @@ fn Rig.take_rest(edit self, edit turn: Turn, rest: Rest) -> Progress {
   :busy
 }
 
+// A driver who's asleep at a fallback of a new route's first step takes that rest where they are.
+fn Rig.rest_here_if_listed(edit self) {
+  :parked(place, :lot | :ramp) = @log.activity else return
+  if @route.first() is some(:rest(rest)) and rest.fallbacks.find(place) is some(index) {
+    @route[0] = :rest(rest.from_fallback(index))
+  }
+}
+
 // At the end of the route, the driver still needs a place for the night. After that the rig waits
 // in the yard, so that players who are away don't fill the lots.
 fn Rig.stand_down(edit self, edit turn: Turn) {
   claim is_accounted_for(old self, self, old turn, turn)
 
-  if @log.activity is not :parked(_, _) and not @try_lot(edit turn) { @park_on_ramp(edit turn) }
+  _ = @bed_down(edit turn, has_fallback: false)
 
   sleep_left = daily_rest - @log.hours_at(turn.now).rested
   if sleep_left > 0 and @log.activity is not :parked(_, :yard) {
@@ -40,6 +47,18 @@ fn Rig.stand_down(edit self, edit turn: Turn) {
   } else {
     @begin(edit turn, :parked(@place(), :yard), none)
   }
+}
+
+// Parks the rig where it is, unless the lot is full and the driver can go on to a fallback. Returns
+// whether it's parked.
+fn Rig.bed_down(edit self, edit turn: Turn, has_fallback: Bool) -> Bool {
+  claim is_accounted_for(old self, self, old turn, turn)
+  claim result == (@log.activity is :parked(_, _))
+
+  if @log.activity is :parked(_, _) or @try_lot(edit turn) { return true }
+  if has_fallback and @log.hours_at(turn.now).driving_left() > 0 { return false }
+  @park_on_ramp(edit turn)
+  true
 }
 
 // Returns whether the rig got a space.

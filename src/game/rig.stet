@@ -108,6 +108,7 @@ pub fn Rig.set_route(edit self, edit turn: Turn, steps: [Step]) {
   in_trailer = if @log.activity is :unloading(_, _) { none } else { @trailer?.id }
   route.validate(steps, @booked.map(load => load.id), in_trailer, turn.now)
   @route = steps
+  @rest_here_if_listed()
   @reconsider(edit turn)
 }
 
@@ -126,6 +127,10 @@ fn Rig.carry_on(edit self, edit turn: Turn) {
   proved require @log.activity is not :towed(_)
   claim is_accounted_for(old self, self, old turn, turn)
   claim if is_stuck_in_yard(old @log, turn.now) { @log.activity is :parked(_, :yard) }
+  claim if (old @route).first() is some(:rest(rest))
+      and is_mid_rest(old @log, [rest.at], rest, turn.now) {
+    sleeps_on(old @log, @log, rest, turn.now)
+  }
 
   while @route.first() is some(step) {
     invariant is_accounted_for(old self, self, old turn, turn)
@@ -134,6 +139,11 @@ fn Rig.carry_on(edit self, edit turn: Turn) {
     invariant if is_spent(old @log, turn.now) { @log == old @log }
     invariant if is_spent(old @log, turn.now) {
       full_lots_found(self, turn) == full_lots_found(old self, old turn)
+    }
+
+    invariant if (old @route).first() is some(:rest(rest))
+        and is_mid_rest(old @log, [rest.at], rest, turn.now) {
+      @route == old @route
     }
 
     progress = match step {

@@ -20,6 +20,11 @@ pub data Rest {
   until: Timestamp? = none,
 }
 
+// The same rest at one of its fallbacks, with those that follow it.
+pub fn Rest.from_fallback(self, index: Size) -> Rest {
+  Rest { ..self, at: @fallbacks[index], fallbacks: @fallbacks[index + 1..] }
+}
+
 // When the rest is over, for a driver who has been resting since `began`.
 pub fn Rest.end(self, began: Minute) -> Minute {
   rested = began + @hours * hour
