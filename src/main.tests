@@ -570,3 +570,57 @@ test "a start that fails because its port is taken doesn't change the game's pac
     expect game_time() == "2027-03-01T10:00:00Z"
   })
 }
+
+// Follows each reply's `next` through one of a player's lists, and returns each page's lines.
+fn pages(player: TestClient, list: Str, field: Str, limit: Int) -> List<List<Text>> {
+  var found = List<List<Text>>(), cursor = ""
+  loop {
+    reply = player.get("/rig/{list}?limit={limit}&cursor={cursor}")
+    found.push(List.filled_by(reply.int_at("{field}.size"), it => reply.json_at("{field}.{it}")))
+    expect found.size <= 50
+    cursor = json.parse(reply.body).at("next").opt_text() else return found
+  }
+}
+
+// One field of each of some lines.
+fn texts_at(lines: [Text], field: Str) -> List<Text> {
+  lines.map(line => json.parse(line).at(field).text())
+}
+
+test "a player can page through all of their records, newest first" with scenarios {
+  with_server(() => {
+    ann = sign_up("ann")
+    _ = add_rig(ann, "Mule")
+
+    // She finds Marrow City full three times, and on the second night falls back to Twin Silos.
+    leaves = time.parse("2027-03-02T00:25:00Z") else panic("it's a time")
+    second_night = late_arrival(leaves + day)
+      .replace(`"marrow_city"`, `"marrow_city","fallbacks":["twin_silos"]`)
+    _ = ann.put("/rig/route", route_of([
+      late_arrival(leaves),
+      second_night,
+      late_arrival(leaves + day * 2),
+    ]))
+    move_clock(day * 4)
+    wait(3s)
+
+    earnings = pages(ann, "earnings", "payments", 2)
+    payments = earnings.flat_map(page => page)
+    expect earnings.map(page => page.size) == [2, 2, 2, 1]
+    expect texts_at(payments, "kind")
+      == ["ticket", "fuel", "fuel", "fuel", "ticket", "fuel", "fuel"]
+    expect texts_at(payments, "at").reversed().is_sorted() and Set.of(payments).size == 7
+    expect payments.sum(line => json.parse(line).at("amount").int())
+      == ann.get("/rig").int_at("balance")
+
+    nights = pages(ann, "nights", "nights", 2)
+    expect nights.map(page => page.size) == [2, 1]
+    expect texts_at(nights.flat_map(page => page), "parked")
+      == ["2027-03-04T01:00:00Z", "2027-03-03T01:35:00Z", "2027-03-02T01:00:00Z"]
+
+    // Each line of the logbook ends where the one above it begins, back to the rig's first minute.
+    entries = pages(ann, "logbook", "entries", 2).flat_map(page => page)
+    expect [ann.get("/rig").text_at("doing.from")] + texts_at(entries, "from")
+      == texts_at(entries, "to") + ["2027-03-01T09:00:00Z"]
+  })
+}
