@@ -21,6 +21,7 @@
 8. My parked driver never leaves for a road or a dock with no time left to drive.
 9. If I try a full lot with no time left, I get its ramp and one ticket, never a recovery.
 10. A new route never wakes my driver to look for a bed, if its first step is a rest that names the lot or ramp where they're sleeping.
+11. Paging through my logbook, earnings or nights gives me every line once, newest first.
 
 ## Other rules
 

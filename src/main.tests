@@ -571,14 +571,26 @@ test "a start that fails because its port is taken doesn't change the game's pac
   })
 }
 
-// Follows each reply's `next` through one of a player's lists, and returns each page's lines.
-fn pages(player: TestClient, list: Str, field: Str, limit: Int) -> List<List<Text>> {
+// Each of a player's lists, and the name of its lines in a reply and in the store.
+table Records | lines: Str {
+  logbook     | "entries"
+  earnings    | "payments"
+  nights      | "nights"
+}
+
+// Follows each reply's `next` to the end of a list, and returns each page's lines. The game goes on
+// for `pause` between pages.
+fn pages(player: TestClient, list: Records, limit: Int, pause: Duration = 0s) -> List<List<Text>> {
   var found = List<List<Text>>(), cursor = ""
   loop {
-    reply = player.get("/rig/{list}?limit={limit}&cursor={cursor}")
-    found.push(List.filled_by(reply.int_at("{field}.size"), it => reply.json_at("{field}.{it}")))
+    reply = player.get("/rig/{list.name}?limit={limit}&cursor={cursor}")
+    found.push(
+      List.filled_by(reply.int_at("{list.lines}.size"), it => reply.json_at("{list.lines}.{it}"))
+    )
     expect found.size <= 50
     cursor = json.parse(reply.body).at("next").opt_text() else return found
+    move_clock(pause)
+    wait(3s)
   }
 }
 
@@ -604,7 +616,7 @@ test "a player can page through all of their records, newest first" with scenari
     move_clock(day * 4)
     wait(3s)
 
-    earnings = pages(ann, "earnings", "payments", 2)
+    earnings = pages(ann, :earnings, 2)
     payments = earnings.flat_map(page => page)
     expect earnings.map(page => page.size) == [2, 2, 2, 1]
     expect texts_at(payments, "kind")
@@ -613,14 +625,44 @@ test "a player can page through all of their records, newest first" with scenari
     expect payments.sum(line => json.parse(line).at("amount").int())
       == ann.get("/rig").int_at("balance")
 
-    nights = pages(ann, "nights", "nights", 2)
+    nights = pages(ann, :nights, 2)
     expect nights.map(page => page.size) == [2, 1]
     expect texts_at(nights.flat_map(page => page), "parked")
       == ["2027-03-04T01:00:00Z", "2027-03-03T01:35:00Z", "2027-03-02T01:00:00Z"]
 
     // Each line of the logbook ends where the one above it begins, back to the rig's first minute.
-    entries = pages(ann, "logbook", "entries", 2).flat_map(page => page)
+    entries = pages(ann, :logbook, 2).flat_map(page => page)
     expect [ann.get("/rig").text_at("doing.from")] + texts_at(entries, "from")
       == texts_at(entries, "to") + ["2027-03-01T09:00:00Z"]
+  })
+}
+
+type Days = Int where 0 <= it <= 5
+type Limit = Int where 1 <= it <= 6
+
+test "pages of any size give each line once, though more are written meanwhile" (
+  list: Records,
+  days: Days,
+  limit: Limit,
+) with scenarios {
+  with_server(() => {
+    (ann, bo) = (sign_up("ann"), sign_up("bo"))
+    leaves = time.parse("2027-03-02T00:25:00Z") else panic("it's a time")
+    for player in [ann, bo] {
+      _ = add_rig(player, "Mule")
+      _ = player.put(
+        "/rig/route",
+        route_of(List.filled_by(8, it => late_arrival(leaves + day * it))),
+      )
+    }
+
+    move_clock(day * days)
+    wait(3s)
+    [whole] = pages(ann, list, 500) else panic("it fits on one page")
+    expect whole.size + pages(bo, list, 500)[0].size == stored_rows(list.lines).size
+
+    in_pages = pages(ann, list, limit, pause: 12h)
+    expect in_pages.flat_map(page => page) == whole
+    expect in_pages.size == max(whole.size.ceil_div(limit), 1)
   })
 }
