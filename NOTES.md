@@ -1,14 +1,7 @@
 # Notes
 
 ## Open questions
-- **What are the game's limits?** SPEC.md gives no numbers. They are 11 hours of driving, inside a 14-hour shift, between 10-hour rests, and 60 hours of driving between 34-hour rests. So rest ends a "day" or a "week", and the calendar doesn't.
-- **What if the preferred lot and every fallback are full?** The driver sleeps on the ramp of the last one, and pays a ticket that costs less than a recovery.
-- **Does "strictly by arrival time" mean a waiting list?** Here it doesn't. A truck that finds a lot full moves on or beds down on the ramp, and a space that comes free later goes to the next truck to arrive.
-- **Who is "everyone" that fills the lots?** The players, and also passing trucks that the game makes up, so that a game with three players still has full lots. Both get spaces by the same rule.
-- **Who wins an exact tie for a space?** The owner with the lower id, which is the older account, every time. It could be whoever gave the order first, or a draw.
-- **May one person run several rigs?** Nothing stops it, and holding a load costs nothing until it's canceled or missed on a route. So about 19 accounts can empty the board, and deleting one wipes its debts. Charging for every booked load whose pickup closes would put a price on it, but only invitations would stop it.
-- **Should a quick game pause while the server is off?** Now it runs on at its last pace, so at `PACE=1440` a night off is over a year of the game.
-- **What if the machine's clock was far ahead, and is put right?** The game has played that time, and stands still until the clock gets there, even if that takes a year. It could go on from where it is, and stay that far ahead of UTC.
+None.
 
 ## Rules that must always hold
 1. My truck never drives past its daily or weekly limit.
@@ -26,13 +19,16 @@
 ## Other rules
 
 Parking
-- Within one minute, trucks whose rest is over leave first, then passing trucks arrive, and then rigs. Among rigs, the one that began its last road or dock work first is ahead, and an exact tie goes by the owners' ids.
-- Passing trucks arrive from 16:00 to 01:00, and stay ten hours.
+- If the preferred lot and every fallback are full, the driver sleeps on the ramp of the last one, and pays a ticket that costs less than a recovery.
+- There's no waiting list. A truck that finds a lot full moves on or beds down on the ramp, and a space that comes free later goes to the next truck to arrive.
+- Within one minute, trucks whose rest is over leave first, then passing trucks arrive, and then rigs. Among rigs, the one that began its last road or dock work first is ahead, and an exact tie always goes to the older account.
+- The game makes up passing trucks, so that even a game with three players has full lots. They get spaces by the same rule as rigs, arrive from 16:00 to 01:00, and stay ten hours.
 - At the end of its route, a driver tries the lot where they are, or else takes its ramp and the ticket. Once they've rested ten hours, the rig waits in that place's yard, which is free and takes no space. A new rig starts in the yard too.
 - A longer rest holds its space or ramp for 34 hours at most, and goes on in the yard.
 - A night's account is written when the rig next parks. If it ends on a ramp with no time left, it says that there was no time to go on, whether or not a fallback remained.
 
 Hours
+- The limits are 11 hours of driving, inside a 14-hour shift, between 10-hour rests, and 60 hours of driving between 34-hour rests. So rest ends a "day" or a "week", and the calendar doesn't.
 - Waiting at a dock, loading, unloading and being towed are work. Work may go on past the 14 hours, and a short rest doesn't pause them.
 - A rig that's parked in its dock's town stays parked until the window is open and the driver has time to drive, even if that misses the pickup or makes the delivery late. A driver who hasn't parked works the dock with or without time left.
 - A rest's `hours` include what the driver has already rested there, so sending back the route that `GET /rig` shows costs no sleep, space or ticket. If they've rested enough already, the step is over at once. Any route starts from its first step, even one that the rig has taken before.
@@ -51,7 +47,9 @@ Routes and loads
 
 The server
 - After an outage, the game is played forward through the missed time. Until it has caught up, orders get 503 `catching_up`, and reads show how far it has got.
+- A quick game runs on at its last pace while the server is off.
 - A start that fails, as when its port is taken, doesn't change the game's pace.
-- If the machine's clock is set back, the game waits for it, and a new pace begins only once it's back. A game that has run at a faster pace stays ahead of UTC, less up to a minute for each change of pace.
+- If the machine's clock is set back, the game waits for it, and a new pace begins only once it's back. That holds for a fast clock that's put right too, however long the wait. A game that has run at a faster pace stays ahead of UTC, less up to a minute for each change of pace.
+- One person may have several accounts, each with a rig. Holding a load costs nothing until it's canceled or missed on a route, and deleting an account wipes its debts.
 - Signed-in players see each other's rig names, balances and numbers of deliveries. A name has up to 80 characters, and needn't be unique.
 - Deleting an account deletes its rig and records, frees its space, and puts loads that it hadn't picked up back on the board. It's never refused for `catching_up`: the rig plays on until the game has caught up, and goes then.
