@@ -5,37 +5,46 @@ None.
 
 ## Rules that must always hold
 1. My truck never drives past its daily or weekly limit.
-2. If it runs out of time on a road, or must drive on from a junction or a dock with none left, it stops, and I pay for one recovery.
+2. If it runs out of time on a road, or has no margin and must drive on from a junction or a dock with none left, it stops, and I pay for one recovery.
 3. Nobody who arrives after me gets a space that was free when I arrived, nobody takes my space, and a lot never holds more trucks than it has spaces.
 4. Every minute of my logbook is exactly one of driving, working or resting, and what's written there stays written.
 5. A load that I've booked is mine alone and is paid for once, and my balance is the sum of what I was paid and charged.
 6. The game comes out the same whether or not I'm watching, and even if the server was down.
-7. Nobody else can give my rig orders, or read my route or my records.
+7. Nobody else can give my rig orders, or read my route, my margin or my records.
 8. My parked driver never leaves for a road or a dock with no time left to drive.
 9. If I try a full lot with no time left, I get its ramp and one ticket, never a recovery.
 10. A new route never wakes my driver to look for a bed, if its first step is a rest that names the lot or ramp where they're sleeping.
 11. Paging through my logbook, earnings or nights gives me every line once, newest first.
+12. With any margin I'm never recovered at a junction or a dock, and no road begun with a margin of 60 or more ends in a recovery.
+13. A margin keeps my driver off a road only while they have too little time for it, and they go on as soon as rest has given them enough.
 
 ## Other rules
 
 Parking
-- If the preferred lot and every fallback are full, the driver sleeps on the ramp of the last one, and pays a ticket that costs less than a recovery.
+- If the preferred lot and every fallback that's tried are full, the driver sleeps on the ramp of the last one, and pays a ticket that costs less than a recovery.
 - There's no waiting list. A truck that finds a lot full moves on or beds down on the ramp, and a space that comes free later goes to the next truck to arrive.
 - Within one minute, trucks whose rest is over leave first, then passing trucks arrive, and then rigs. Among rigs, the one that began its last road or dock work first is ahead, and an exact tie always goes to the older account.
 - The game makes up passing trucks, so that even a game with three players has full lots. They get spaces by the same rule as rigs, arrive from 16:00 to 01:00, and stay ten hours.
 - At the end of its route, a driver tries the lot where they are, or else takes its ramp and the ticket. Once they've rested ten hours, the rig waits in that place's yard, which is free and takes no space. A new rig starts in the yard too.
 - A longer rest holds its space or ramp for 34 hours at most, and goes on in the yard.
-- A night's account is written when the rig next parks. If it ends on a ramp with no time left, it says that there was no time to go on, whether or not a fallback remained.
+- A night's account is written when the rig next parks. It says that there was no time to go on if it ends on a ramp with no time left, whether or not a fallback remained, or after a stop short, or with all the remaining fallbacks skipped.
 
 Hours
 - The limits are 11 hours of driving, inside a 14-hour shift, between 10-hour rests, and 60 hours of driving between 34-hour rests. So rest ends a "day" or a "week", and the calendar doesn't.
 - Waiting at a dock, loading, unloading and being towed are work. Work may go on past the 14 hours, and a short rest doesn't pause them.
 - A rig that's parked in its dock's town stays parked until the window is open and the driver has time to drive, even if that misses the pickup or makes the delivery late. A driver who hasn't parked works the dock with or without time left.
 - A rest's `hours` include what the driver has already rested there, so sending back the route that `GET /rig` shows costs no sleep, space or ticket. If they've rested enough already, the step is over at once. Any route starts from its first step, even one that the rig has taken before.
-- A parked driver with no time left keeps their berth and their unbroken rest until they have some, with no second ticket. What counts is the minute that they would leave, and one with a minute left sets off.
+- A parked driver with no time left keeps their berth and their unbroken rest until they have some, with no second ticket. What counts is the minute that they would leave, and one with a minute left and no margin sets off.
 - A `go` or `rest` to where the rig is parked needs no time left, except in the yard, where it waits for some.
 - A wrecker takes 90 minutes, and a minute a mile to the yard at the nearer end of the road. The driver rests there until they may drive, and then goes on with the route. If they were heading for a rest, they take it there.
-- A driver who has to leave a junction or a dock with no time left is recovered on the spot, even if that place is one of their next rest's fallbacks. One with a minute left at a full lot sets off for the next fallback.
+- With no margin, a driver who has to leave a junction or a dock with no time left is recovered on the spot, even if that place is one of their next rest's fallbacks. One with a minute left at a full lot sets off for the next fallback.
+
+Margins
+- A route may have a margin of 0 to 180 minutes, which lasts until the next route. With one, a driver sets out on a road only if their time left is at least its slow minutes plus the margin, and otherwise stops short. It has no say about going to a dock.
+- A driver who stops short and isn't parked tries that place's lot, or else takes its ramp and one ticket, and gets one account of the night either way. One who's parked keeps their berth and their rest, with no ticket or account.
+- They rest until they've had 10 unbroken hours, or 34 if the week has too little left for the road and the margin, and go on with the same step. But one who wasn't parked and was heading for a `rest` takes that rest there instead, however short it is.
+- At a full lot, they skip each next fallback unless they have the slow minutes of all the roads to it, plus the margin once. A skipped fallback isn't tried later. Each road on the way still needs its own time, so a wreck can make them stop short of a fallback.
+- Sending back the route and margin that `GET /rig` shows costs no sleep, space or ticket.
 
 Routes and loads
 - A parked or waiting rig acts on new orders at once. Any other first finishes its road, its dock work or its tow.
