@@ -182,7 +182,12 @@ test "anyone can read the map" with scenarios {
   with_server(() => {
     map = anonymous().get("/map")
     expect map.text_at("home") == "juniper" and map.int_at("places.size") == 22
-    expect map.json_at("roads.0") == `{"between":["port_ansel","dots_diner"],"miles":40}`
+    expect [0, 4, 5, 17].map(index => map.json_at("roads.{index}")) == [
+      `{"between":["port_ansel","dots_diner"],"miles":40,"slow_minutes":60}`,
+      `{"between":["juniper","twin_silos"],"miles":90,"slow_minutes":94}`,
+      `{"between":["twin_silos","marrow_city"],"miles":35,"slow_minutes":52}`,
+      `{"between":["tolliver","lantern_hill"],"miles":150,"slow_minutes":225}`,
+    ]
   })
 }
 

@@ -3,8 +3,9 @@ import json { Json }
 import time { Timestamp }
 import server/http { Anyone, Request, SignedIn }
 import server/verbs { Verbs }
-import ../game/atlas { Place }
+import ../game/atlas { Place, Road }
 import ../game/clock { stamp }
+import ../game/delays
 import ../game/freight { Dollars }
 import ../state { State, database }
 import ../world
@@ -16,7 +17,7 @@ pub fn add_routes(edit router: http.Router<Text>) {
 }
 
 data PlaceView { id: Place, name: Text, has_docks: Bool, spaces: Int, usual_crowd: Int }
-data RoadView { between: List<Place>, miles: Int }
+data RoadView { between: List<Place>, miles: Int, slow_minutes: Int }
 data MapView is Json { home: Place, places: List<PlaceView>, roads: List<RoadView> }
 
 fn show_map(_: Anyone) -> MapView {
@@ -28,7 +29,12 @@ fn show_map(_: Anyone) -> MapView {
     usual_crowd: id.crowd,
   })
 
-  roads = atlas.roads.map(((one, other, miles)) => RoadView { between: [one, other], miles })
+  roads = atlas.roads.map(((from, to, miles)) => RoadView {
+    between: [from, to],
+    miles,
+    slow_minutes: delays.slow_minutes(Road { from, to, miles }),
+  })
+
   MapView { home: atlas.home, places, roads }
 }
 

@@ -15,6 +15,11 @@ pub fn traffic_minutes(luck: Luck?, road: Road, now: Minute) -> Int {
   usual + if has_wreck { dice.between(10, 60) } else { 0 }
 }
 
+// How long a road takes in the worst usual traffic, which is without a wreck.
+pub fn slow_minutes(road: Road) -> Int {
+  road.miles + if road.from.is_town or road.to.is_town { road.miles / 2 } else { road.miles / 20 }
+}
+
 table slowdown_percent(hour_of_day: Int, is_near_town: Bool) -> Int {
   7..=8 or 16..=17 | true  => 50
   6..=19           | true  => 15

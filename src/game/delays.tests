@@ -13,3 +13,12 @@ test "a delay is the same all hour, and never saves time" (luck: Luck, hours: u1
   dock = dock_minutes(luck, :ironvale, now)
   expect 45 <= dock <= 240 and dock == dock_minutes(luck, :ironvale, now + 59)
 }
+
+test "a road's slow minutes are its usual time in the day's worst hour" {
+  for (from, to, miles) in atlas.roads {
+    for road in [Road { from, to, miles }, Road { from: to, to: from, miles }] {
+      usual = List.filled_by(24, at => road.miles + traffic_minutes(none, road, at * hour))
+      expect usual.max() == slow_minutes(road)
+    }
+  }
+}
