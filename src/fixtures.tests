@@ -2,7 +2,7 @@
 import ./game/clock { Minute }
 import ./game/luck { Luck }
 import ./game/rig { Rig }
-import ./game/route { Step }
+import ./game/route { Margin, Step }
 import ./state { State }
 import ./world
 
@@ -19,8 +19,8 @@ pub fn play_until(edit state: State, minute: Minute) {
   world.catch_up(edit state, real_time(minute))
 }
 
-pub fn order(edit state: State, owner: Str, steps: [Step]) {
-  world.set_route(edit state, owner, steps)
+pub fn order(edit state: State, owner: Str, steps: [Step], margin: Margin? = none) {
+  world.set_route(edit state, owner, steps, margin)
 }
 
 pub fn rig_of(state: State, owner: Str) -> Rig { state.rigs.get(owner) else panic("no such rig") }

@@ -66,6 +66,9 @@ fn late_arrival(leaves: Moment) -> Text {
 
 fn route_of(steps: [Text]) -> Text { `{"route":[` + steps.join(",") + "]}" }
 
+// The same orders with a margin, which is given as JSON.
+fn with_margin(orders: Str, margin: Str) -> Text { `{"margin":` + margin + "," + orders[1..] }
+
 fn step(name: Str, load: Int) -> Text { json.object().put(name, load).finish() }
 
 // The load whose pickup closes last, which a rig can reach from anywhere.
@@ -144,11 +147,10 @@ test "nobody else can tell what a player's route is, or when they drove, paid an
       owner: ann,
       outsiders: [bo, anonymous()],
       () => ann.put("/rig/route", route_of([late_arrival(leaves), layover, step("pick_up", load)])),
-      () => ann.put("/rig/route", route_of([
-        late_arrival(leaves + 7m),
-        layover,
-        `{"go":"juniper"}`,
-      ])),
+      () => ann.put(
+        "/rig/route",
+        with_margin(route_of([late_arrival(leaves + 7m), layover, `{"go":"juniper"}`]), "45"),
+      ),
     )
 
     move_clock(day)
@@ -276,6 +278,30 @@ test "a bad route is refused, and the old one stands" with scenarios {
     }
 
     expect ann.get("/rig").body == before.body
+  })
+}
+
+test "a margin lasts until the next route, and a bad one changes nothing" with scenarios {
+  with_server(() => {
+    ann = sign_up("ann")
+    expect add_rig(ann, "Mule").json_at("margin") == "null"
+    before = ann.put("/rig/route", with_margin(night_in_town, "180"))
+    expect before.int_at("margin") == 180
+
+    for bad in ["-1", "181", "1.5", `"safe"`, `"60"`, "true", "[60]"] {
+      expect ann.put("/rig/route", with_margin(route_of([]), bad)).status() == 400
+      expect ann.post("/rig/forecast", with_margin(route_of([]), bad)).status() == 400
+    }
+
+    expect ann.put("/rig/route", with_margin(route_of([step("pick_up", 1)]), "5")).status() == 409
+    expect ann.post("/rig/forecast", with_margin(night_in_town, "5")).status() == 200
+    expect ann.get("/rig").body == before.body
+
+    for without in [night_in_town, with_margin(night_in_town, "null")] {
+      expect ann.put("/rig/route", with_margin(night_in_town, "0")).int_at("margin") == 0
+      expect ann.put("/rig/route", without).status() == 200
+      expect ann.get("/rig").json_at("margin") == "null"
+    }
   })
 }
 

@@ -10,12 +10,12 @@ import ./api/rigs
 import ./game/logbook { Entry }
 import ./game/records { Night, Payment }
 import ./game/rig { Rig }
-import ./game/route { Step }
+import ./game/route { Margin, Step }
 import ./state { State }
 
 pub type Read =
   | rig
-  | forecast(List<Step>)
+  | forecast(List<Step>, Margin?)
   | logbook(Wanted)
   | earnings(Wanted)
   | nights(Wanted)
@@ -26,7 +26,7 @@ pub type Read =
 fn reply_to(state: State, caller: SignedIn<Text>, read: Read) -> http.Response {
   match read {
     :rig => http.json_of(200, rigs.rig_view(state, caller))
-    :forecast(steps) => http.json_of(200, rigs.forecast_view(state, caller, steps))
+    :forecast(steps, margin) => http.json_of(200, rigs.forecast_view(state, caller, steps, margin))
     :logbook(wanted) => http.json_of(200, history.logbook_view(state, caller, wanted))
     :earnings(wanted) => http.json_of(200, history.earnings_view(state, caller, wanted))
     :nights(wanted) => http.json_of(200, history.nights_view(state, caller, wanted))

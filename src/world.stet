@@ -9,7 +9,7 @@ import ./game/freight { Load, LoadId }
 import ./game/lot { Lot }
 import ./game/luck { Luck }
 import ./game/rig { BookingRefusal, Rig, Turn }
-import ./game/route { Step }
+import ./game/route { Margin, Step }
 import ./state { Game, History, State, was_due }
 
 // Other writers wait for a change, so long work is split into changes of about this many rows.
@@ -79,8 +79,8 @@ spec fn only_turns_were_taken(before: State, after: State) -> Bool {
   }
 }
 
-pub fn set_route(edit state: State, owner: Str, steps: [Step]) {
-  give_order(edit state, owner, (rig, turn) => rig.set_route(edit turn, steps))
+pub fn set_route(edit state: State, owner: Str, steps: [Step], margin: Margin?) {
+  give_order(edit state, owner, (rig, turn) => rig.set_route(edit turn, steps, margin))
 }
 
 pub fn board(state: State) -> List<Load> {

@@ -11,7 +11,7 @@ import ../game/clock { Minute, stamp }
 import ../game/forecast { Forecast }
 import ../game/freight { Dollars }
 import ../game/rig { Rig }
-import ../game/route { BadStep, Step }
+import ../game/route { BadStep, Margin, Step }
 import ../state { State, database }
 import ../world
 import ./views { EntryView, LoadView, MinutesLeft, PaymentView }
@@ -32,6 +32,7 @@ pub data RigView {
   trailer: LoadView?,
   booked: List<LoadView>,
   route: List<Step>,
+  margin: Margin?,
 }
 
 RigView is Json { writes_null = true }
@@ -46,6 +47,7 @@ fn RigView.new(own: Rig, now: Minute) -> RigView {
     trailer: own.trailer.map(load => LoadView(load)),
     booked: own.booked.map(load => LoadView(load)),
     route: own.route,
+    margin: own.margin,
   }
 }
 
@@ -77,13 +79,13 @@ pub fn rig_view(state: State, caller: SignedIn<Text>) -> RigView {
 }
 
 type Steps = List<Step> where it.size <= 100, "must have at most 100 steps"
-data Orders is Json { route: Steps }
+data Orders is Json { route: Steps, margin: Margin? }
 
 fn set_route(caller: SignedIn<Text>, request: Request, orders: Orders) -> Response {
   database.write(request, caller, (state, tx) => {
     owner = access.rig_to_order(state, tx)
     world.catch_up(edit state, tx.now)
-    world.set_route(edit state, owner, orders.route) catch bad { fail refusal(bad) }
+    world.set_route(edit state, owner, orders.route, orders.margin) catch bad { fail refusal(bad) }
     http.json_of(200, rig_view(state, caller))
   })
 }
@@ -97,15 +99,20 @@ pub data ForecastView is Json {
 }
 
 fn show_forecast(caller: SignedIn<Text>, request: Request, orders: Orders) -> ForecastView {
-  database.read(request, state => forecast_view(state, caller, orders.route))
+  database.read(request, state => forecast_view(state, caller, orders.route, orders.margin))
 }
 
-pub fn forecast_view(state: State, caller: SignedIn<Text>, steps: [Step]) -> ForecastView {
-  ForecastView(access.own_rig(state, caller), steps, state.game().minute)
+pub fn forecast_view(
+  state: State,
+  caller: SignedIn<Text>,
+  steps: [Step],
+  margin: Margin?,
+) -> ForecastView {
+  ForecastView(access.own_rig(state, caller), steps, margin, state.game().minute)
 }
 
-fn ForecastView.new(own: Rig, steps: [Step], now: Minute) -> ForecastView {
-  expected = Forecast(own, steps, now) catch bad { fail refusal(bad) }
+fn ForecastView.new(own: Rig, steps: [Step], margin: Margin?, now: Minute) -> ForecastView {
+  expected = Forecast(own, steps, now, margin) catch bad { fail refusal(bad) }
   ForecastView {
     profit: expected.payments.sum(payment => payment.amount),
     payments: expected.payments.map(payment => PaymentView(payment)),

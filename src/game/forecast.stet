@@ -6,17 +6,22 @@ import ./logbook { Entry }
 import ./lot { Lot }
 import ./records { Payment }
 import ./rig { Rig, Turn }
-import ./route { Step }
+import ./route { Margin, Step }
 
 // Each entry comes with the driver's hours at its end.
 pub data Forecast { entries: List<(Entry, Hours)>, payments: List<Payment> }
 
-pub fn Forecast.new(take trial: Rig, steps: [Step], now: Minute) -> Forecast {
+pub fn Forecast.new(
+  take trial: Rig,
+  steps: [Step],
+  now: Minute,
+  margin: Margin? = none,
+) -> Forecast {
   // One space, which nobody else wants, stands in for every lot.
   var turn = Turn { now, luck: none, lot: Lot(1) }, running_hours = trial.log.hours_before
   if trial.log.activity is :parked(_, :lot) { _ = turn.lot.admit(:rig) }
 
-  trial.set_route(edit turn, steps)
+  trial.set_route(edit turn, steps, margin)
   while trial.log.until is some(minute) {
     turn.now = minute
     trial.take_turn(edit turn)

@@ -12,12 +12,13 @@ import ./logbook { Activity, Berth, Entry, Logbook }
 import ./lot { Lot }
 import ./luck { Luck }
 import ./records { FullLot, Night, Payment, Reason }
-import ./route { Rest, Step }
+import ./route { Margin, Rest, Step }
 
 pub type Rig {
   pub readonly name: Text,
   pub readonly log: Logbook,
-  pub readonly route: List<Step> = [],   // The first step is the one in progress.
+  pub readonly route: List<Step> = [],  // The first step is the one in progress.
+  pub readonly margin: Margin? = none,
   pub readonly booked: List<Load> = [],  // not yet picked up
   pub readonly trailer: Load? = none,
   pub readonly balance: Dollars = 0,
@@ -95,7 +96,7 @@ pub fn Rig.take_turn(edit self, edit turn: Turn) {
   @carry_on(edit turn)
 }
 
-pub fn Rig.set_route(edit self, edit turn: Turn, steps: [Step]) {
+pub fn Rig.set_route(edit self, edit turn: Turn, steps: [Step], margin: Margin?) {
   claim is_accounted_for(old self, self, old turn, turn)
 
   // A driver who's asleep in a place that the first step names isn't woken to look for a bed.
@@ -108,6 +109,7 @@ pub fn Rig.set_route(edit self, edit turn: Turn, steps: [Step]) {
   in_trailer = if @log.activity is :unloading(_, _) { none } else { @trailer?.id }
   route.validate(steps, @booked.map(load => load.id), in_trailer, turn.now)
   @route = steps
+  @margin = margin
   @rest_here_if_listed()
   @reconsider(edit turn)
 }

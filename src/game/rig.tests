@@ -27,10 +27,12 @@ fn Trip.run_until(edit self, end: Minute) {
   @move_to(end)
 }
 
-fn Trip.order(edit self, steps: [Step]) { @rig.set_route(edit @turn, steps) }
+fn Trip.order(edit self, steps: [Step], margin: Margin? = none) {
+  @rig.set_route(edit @turn, steps, margin)
+}
 
-fn Trip.follow(edit self, steps: [Step]) {
-  @order(steps)
+fn Trip.follow(edit self, steps: [Step], margin: Margin? = none) {
+  @order(steps, margin)
   @run_until(@turn.now + 100_000)
 }
 

@@ -8,6 +8,9 @@ import ./freight { LoadId }
 pub type Step = go(Place) | pick_up(LoadId) | deliver(LoadId) | rest(Rest)
 pub Step is Json
 
+// The minutes that a driver keeps in hand, beyond those that a road may need.
+pub type Margin = Int where 0 <= it <= 180
+
 const longest_rest_hours = 365 * 24
 
 pub type RestHours = Int where 1 <= it <= longest_rest_hours
