@@ -71,7 +71,7 @@ fn Rig.buy_fuel(edit self, edit turn: Turn) {
   }
 }
 
-spec fn is_stopped_short(log: Logbook) -> Bool {
+spec fn is_cut_short(log: Logbook) -> Bool {
   log.activity is :driving(road, traffic)
     and log.until is some(end)
     and end - log.since < road.miles + traffic

@@ -28,7 +28,7 @@ pub type Rig {
   unbilled_miles: Int = 0,
   full_lots: List<FullLot> = [],  // since it last parked
 }
-  // A drive stops short of the road's end only in the minute that the driver's time runs out.
+  // A drive ends before the road does only in the minute that the driver's time runs out.
   claim if @log.activity is :driving(road, traffic) and @log.until is some(end) {
     end - @log.since >= road.miles + traffic or end - @log.since == @log.hours_before.driving_left()
   }
@@ -78,7 +78,7 @@ pub fn Rig.take_turn(edit self, edit turn: Turn) {
   require @log.until == turn.now
 
   // A rig that's stopped on the road is towed, and then its driver rests.
-  claim if is_stopped_short(old @log) { @log.activity is :towed(_) }
+  claim if is_cut_short(old @log) { @log.activity is :towed(_) }
   claim if old @log.activity is :towed(_) { @log.activity is :parked(_, :yard) }
 
   // A load is paid for when its unloading ends, and at no other time.
