@@ -305,6 +305,30 @@ test "a margin lasts until the next route, and a bad one changes nothing" with s
   })
 }
 
+test "a driver who has stopped short sleeps on through a restart, as the forecast said"
+    with scenarios {
+  with_server(() => {
+    ann = sign_up("ann")
+    _ = add_rig(ann, "Mule")
+    _ = ann.put("/rig/route", route_of([`{"go":"cinder_bay"}`]))
+    wait(11h, jumps: 10)  // She's asleep there, with under 180 minutes left of her shift.
+
+    orders = with_margin(route_of([`{"go":"heron_marsh"}`]), "180")
+    expect ann.post("/rig/forecast", orders).int_at("entries.0.minutes") == 600
+    asleep = ann.put("/rig/route", orders)
+    expect asleep.text_at("doing.remark") == "Parked in the lot at Cinder Bay."
+    kill()
+    start([])
+    expect ann.get("/rig").body == asleep.body
+
+    move_clock(day)
+    wait(3s)
+    logbook = ann.get("/rig/logbook")
+    expect logbook.text_at("entries.2.from") == asleep.text_at("doing.from")
+    expect logbook.int_at("entries.2.minutes") == 600
+  })
+}
+
 test "when several players book one load at once, one gets it" with scenarios {
   with_server(() => {
     players = ["ann", "bo", "cy"].map(sign_up)

@@ -15,6 +15,15 @@ fn Rig.head_for(edit self, edit turn: Turn, goal: Place) -> Bool {
   is_out_of_time = driver.driving_left() == 0
   is_there = @place() == goal
 
+  if not is_there and @margin is some(margin) {
+    road = atlas.next_road(@place(), goal)
+    needed = delays.slow_minutes(road) + margin
+    if driver.driving_left() < needed {
+      @stop_short(edit turn, needed)
+      return false
+    }
+  }
+
   // In the yard, a driver with no time left takes no step at all, even one to where they are.
   if is_out_of_time and @log.activity is :parked(_, berth) and (berth is :yard or not is_there) {
     @stay_parked(edit turn, turn.now + driver.rest_needed())
@@ -58,9 +67,7 @@ fn Rig.recover(edit self, edit turn: Turn, yard: Place, miles: Int) {
   @add_payment(edit turn, :recovery(miles), -(recovery_fee + tow_per_mile * miles))
 
   // A driver who was on the way to bed takes that rest in the yard.
-  if @route.first() is some(:rest(rest)) {
-    @route[0] = :rest(Rest { ..rest, at: yard, fallbacks: [] })
-  }
+  if @route.first() is some(:rest(rest)) { @route[0] = :rest(rest.only_at(yard)) }
 }
 
 // Fuel is paid for at each stop, so that the earnings don't have a line for every road.

@@ -83,8 +83,10 @@ fn Hours.after_rest(self, minutes: Size) -> Hours {
   Hours { ..self, shift: if @shift == 0 { 0 } else { @shift + minutes }, rested }
 }
 
-// How much longer the driver has to rest before they may drive at all.
-pub fn Hours.rest_needed(self) -> Int {
-  if @driving_left() > 0 { return 0 }
-  if @left_this_week() == 0 { weekly_rest - @rested } else { daily_rest - @rested }
+// How much longer the driver has to rest before they may drive for some minutes, or at all.
+pub fn Hours.rest_needed(self, minutes: Int = 1) -> Int {
+  require 1 <= minutes <= daily_limit
+
+  if @driving_left() >= minutes { return 0 }
+  if @left_this_week() < minutes { weekly_rest - @rested } else { daily_rest - @rested }
 }

@@ -34,6 +34,21 @@ fn Rig.rest_here_if_listed(edit self) {
   }
 }
 
+// A driver who has less than the `needed` minutes for their next road rests where they are.
+fn Rig.stop_short(edit self, edit turn: Turn, needed: Int) {
+  was_parked = @log.activity is :parked(_, _)
+  _ = @bed_down(edit turn, has_fallback: false)
+
+  // One who has pulled in on the way to bed takes that rest here.
+  if not was_parked and @route.first() is some(:rest(rest)) {
+    end = rest.end(began: turn.now)
+    @route[0] = :rest(rest.only_at(@place()))
+    @stay_parked(edit turn, end)
+  } else {
+    @stay_parked(edit turn, turn.now + @log.hours_at(turn.now).rest_needed(needed))
+  }
+}
+
 // At the end of the route, the driver still needs a place for the night. After that the rig waits
 // in the yard, so that players who are away don't fill the lots.
 fn Rig.stand_down(edit self, edit turn: Turn) {

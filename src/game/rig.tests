@@ -615,3 +615,150 @@ test "wherever a first rest lists the driver's own lot, it's as if the list bega
   ])
   expect listed.rig == preferred.rig and listed.turn == preferred.turn
 }
+
+const there_and_back: List<Step> = [:go(:port_ansel), :go(:marrow_city)]
+
+test "with a margin of 0, a driver sleeps at the junction before a road that they can't finish" {
+  var trip = Trip { rig: Rig("Mule", monday(0)) }
+  trip.move_to(monday(0))
+  expected = Forecast(trip.rig, there_and_back, monday(0), margin: 0)
+  trip.follow(there_and_back, margin: 0)
+
+  stay = Entry { from: monday(9, 47), to: monday(19, 47), activity: :parked(:juniper, :lot) }
+  expect trip.turn.entries.has(stay) and trip.turn.entries.last()?.from == monday(21, 56)
+  expect trip.stays() == [(:juniper, :lot, 600), (:marrow_city, :lot, 600)]
+  expect trip.money().is_empty() and trip.rig.balance == -705
+  expect expected.entries.map(((entry, _)) => entry) == trip.turn.entries
+  expect expected.payments == trip.turn.payments
+}
+
+// A rig on its last road, which will have so many minutes of the day left when it arrives.
+fn nearing_with(left: Int, place: Place, arrival: Minute) -> Trip {
+  nearing(place, Used { today: 660 - left, shift: 660 - left, week: 660 - left }, arrival)
+}
+
+// A game in which a wreck adds an hour to the first road from one place to another.
+fn luck_with_wreck(from: Place, to: Place, at: Minute) -> Luck {
+  road = atlas.next_road(from, to)
+  usual = delays.traffic_minutes(none, road, at)
+  var seed = 0
+  while delays.traffic_minutes(Luck { seed }, road, at) < usual + 60 { seed += 1 }
+  Luck { seed }
+}
+
+fn trip_toward_wreck(left: Int, margin: Margin) -> Trip {
+  var trip = nearing_with(left, :juniper, monday(22))
+  trip.turn.luck = luck_with_wreck(:juniper, :twin_silos, monday(22))
+  trip.follow([:go(:twin_silos)], margin)
+  trip
+}
+
+test "a margin of 60 gets a driver past the worst wreck, or keeps them off its road" {
+  enough = trip_toward_wreck(154, margin: 60)
+  expect enough.turn.entries.last()?.from == tuesday(0, 30) and enough.money().is_empty()
+  expect enough.stays() == [(:twin_silos, :lot, 600)]
+
+  too_little = trip_toward_wreck(153, margin: 60)
+  expect too_little.turn.entries[1]
+    == Entry { from: monday(22), to: tuesday(8), activity: :parked(:juniper, :lot) }
+}
+
+test "with a smaller one, they can still run out on the road" {
+  trip = trip_toward_wreck(94, margin: 0)
+  expect trip.money() == [(monday(23, 34), -920)] and trip.payments().has((:recovery(34), -920))
+  expect trip.rig.log.activity == :parked(:twin_silos, :yard)
+}
+
+// Loading at Marrow City ends on Monday at 22:15, after the shift has, and its lot is full.
+fn haul_after_late_loading(margin: Margin?) -> Trip {
+  var trip = nearing(:marrow_city, Used { shift: 13 * hour }, monday(21))
+  trip.full = [:marrow_city]
+  trip.book_from_town(monday(21), monday(21))
+  trip.order(haul, margin)
+  trip
+}
+
+test "a margin turns a recovery at a dock into a night on the ramp" {
+  var careful = haul_after_late_loading(margin: 0), careless = haul_after_late_loading(margin: none)
+  careful.expect_night_on_ramp(monday(22, 15), tuesday(8, 15))
+  careless.run_until(tuesday(0))
+  expect careless.money() == [(monday(22, 15), -750)]
+}
+
+test "a driver who stops short on the way to a rest takes that rest there" {
+  var trip = nearing_with(100, :twin_silos, monday(20))
+  rest = Rest { at: :marrow_city, fallbacks: [:big_als], hours: 12 }
+  trip.order([:rest(rest), :go(:big_als)], margin: 60)
+  trip.run_until(monday(20))
+  expect trip.rig.route == [:rest(Rest { at: :twin_silos, hours: 12 }), :go(:big_als)]
+
+  trip.run_until(tuesday(10))
+  expect trip.turn.entries[1..].map(it => (it.activity.place(), it.to))
+    == [(:twin_silos, tuesday(8)), (:marrow_city, tuesday(8, 52)), (:big_als, tuesday(9, 52))]
+}
+
+test "if that rest is short, they go on when it ends, but only if they have time for the road" {
+  (next, leaves) = each((Place.marrow_city, monday(21, 30)), (Place.coldwater, tuesday(6)))
+  var trip = nearing_with(90, :twin_silos, monday(20))
+  nap = Rest { at: :juniper, hours: 1, until: clock.stamp(monday(21, 30)) }
+  trip.follow([:rest(nap), :go(next)], margin: 0)
+  expect trip.stays() == [(:twin_silos, :lot, leaves - monday(20)), (next, :lot, 600)]
+}
+
+test "a driver whose week has too little left for the road rests for 34 hours" {
+  var trip = nearing(:juniper, Used { today: 260, shift: 440, week: 3480 })
+  trip.order([:go(:twin_silos)], margin: 60)
+  trip.run_until(wednesday(6))
+  expect trip.turn.entries[1..]
+    == [Entry { from: monday(20), to: wednesday(6), activity: :parked(:juniper, :lot) }]
+  expect trip.rig.log.activity is :driving(_, _)
+}
+
+// A rig that has been in the lot at Juniper Junction since 20:00. It's 22:00, with 120 minutes
+// left.
+fn resting_at_juniper() -> Trip {
+  var trip = nearing_with(120, :juniper, monday(20))
+  trip.run_until(monday(22))
+  trip.turn.entries.clear()
+  trip
+}
+
+test "a parked driver with too little time for a new route sleeps on, with no ticket or account" {
+  var trip = resting_at_juniper()
+  trip.order([:go(:twin_silos)], margin: 60)
+  trip.run_until(monday(23))
+  if each(false, true) { trip.order([:go(:twin_silos)], margin: 60) }
+  trip.run_until(tuesday(6))
+  expect trip.turn.entries
+    == [Entry { from: monday(20), to: tuesday(6), activity: :parked(:juniper, :lot) }]
+  expect trip.money().is_empty() and trip.turn.nights.is_empty()
+}
+
+test "a new route with a margin that fits, or with none, sends them off at once" {
+  var trip = resting_at_juniper()
+  if each(false, true) { trip.order([:go(:twin_silos)], margin: 27) }
+  expect trip.rig.log.activity is :parked(_, _)
+  trip.order([:go(:twin_silos)], each(some(Margin(26)), none))
+  expect trip.rig.log.activity is :driving(_, _) and trip.rig.log.since == monday(22)
+}
+
+test "a driver who was already parked still drives to their rest, once they can" {
+  var trip = resting_at_juniper()
+  trip.follow([:rest(Rest { at: :twin_silos, hours: 12 })], margin: 60)
+  expect trip.stays() == [(:juniper, :lot, 600), (:twin_silos, :lot, 720)]
+}
+
+test "a margin has no say about going to a dock" {
+  var trip = parked_in_town()
+  trip.book_from_town(monday(21, 59), tuesday(7))
+  trip.follow(haul, margin: 180)
+  trip.expect_stay(:lot, monday(21, 59), loading)
+  expect trip.stays()[1] == (:marrow_city, :lot, 600)
+}
+
+test "a pickup that closes during a stop short is charged when the driver would have left" {
+  var trip = nearing_with(100, :twin_silos, monday(20))
+  trip.book_from_town(monday(20), monday(23))
+  trip.follow(haul, margin: 60)
+  expect trip.money() == [(tuesday(6), -150)] and trip.stays() == [(:twin_silos, :lot, 600)]
+}

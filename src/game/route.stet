@@ -28,6 +28,9 @@ pub fn Rest.from_fallback(self, index: Size) -> Rest {
   Rest { ..self, at: @fallbacks[index], fallbacks: @fallbacks[index + 1..] }
 }
 
+// The same rest at the place where the driver has had to stop.
+pub fn Rest.only_at(self, place: Place) -> Rest { Rest { ..self, at: place, fallbacks: [] } }
+
 // When the rest is over, for a driver who has been resting since `began`.
 pub fn Rest.end(self, began: Minute) -> Minute {
   rested = began + @hours * hour
