@@ -329,6 +329,22 @@ test "a driver who has stopped short sleeps on through a restart, as the forecas
   })
 }
 
+test "a player comes back to an account of where their driver stopped short" with scenarios {
+  with_server(() => {
+    ann = sign_up("ann")
+    _ = add_rig(ann, "Mule")
+    far_and_back = route_of([`{"go":"cinder_bay"}`, `{"go":"juniper"}`])
+    _ = ann.put("/rig/route", with_margin(far_and_back, "180"))
+    move_clock(11h)
+    wait(3s)
+
+    nights = ann.get("/rig/nights")
+    expect nights.int_at("nights.size") == 1 and nights.json_at("nights.0.stopped_short") == "true"
+    expect nights.text_at("nights.0.story").contains("You stopped short with ")
+    expect nights.text_at("nights.0.parked") == ann.get("/rig").text_at("doing.from")
+  })
+}
+
 test "when several players book one load at once, one gets it" with scenarios {
   with_server(() => {
     players = ["ann", "bo", "cy"].map(sign_up)
@@ -382,6 +398,7 @@ test "the fourth rig into a lot of three comes back to its logbook, its bills an
 
     ann = players[0]
     story = ann.get("/rig/nights").text_at("nights.0.story")
+    expect ann.get("/rig/nights").json_at("nights.0.stopped_short") == "false"
     expect story.contains("had gone 1 min earlier") and story.ends_with("a space at Twin Silos.")
     earnings = ann.get("/rig/earnings")
     expect earnings.int_at("balance") == -160

@@ -89,6 +89,7 @@ pub data NightView {
   parked: Timestamp,
   place: Place,
   berth: Berth,
+  stopped_short: Bool,
 }
 
 pub data NightsView is Json { nights: List<NightView>, next: Text? }
@@ -106,6 +107,7 @@ fn NightView.new(night: Night) -> NightView {
     parked: stamp(night.parked),
     place: night.place,
     berth: night.berth,
+    stopped_short: night.short_stop is not none,
   }
 }
 

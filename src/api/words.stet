@@ -1,7 +1,7 @@
 // The game's events, as sentences for the player.
 import ../game/clock { Minute, day, hour }
 import ../game/logbook { Activity }
-import ../game/records { FullLot, Night, Payment }
+import ../game/records { FullLot, Night, Payment, ShortStop }
 
 fn duration(minutes: Int) -> Text {
   if minutes < 60 { "{minutes} min" } else { "{minutes / 60} h {(minutes % 60).zero_pad(2)} min" }
@@ -52,7 +52,15 @@ pub fn night(account: Night) -> Text {
       "Your time ran out before you found a space, and at {time} a wrecker left you at {place}."
   }
 
-  "{account.full_lots.map(full_lot).join(" ")} {ending}"
+  var sentences = account.full_lots.map(full_lot)
+  if account.short_stop is some(stop) { sentences.push(short_stop(stop)) }
+  sentences.push(ending)
+  sentences.join(" ")
+}
+
+fn short_stop(stop: ShortStop) -> Text {
+  (left, next) = (duration(stop.minutes_left), stop.toward.title)
+  "You stopped short with {left} left to drive, too little to risk the road to {next}."
 }
 
 fn full_lot(full: FullLot) -> Text {

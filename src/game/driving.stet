@@ -19,7 +19,7 @@ fn Rig.head_for(edit self, edit turn: Turn, goal: Place) -> Bool {
     road = atlas.next_road(@place(), goal)
     needed = delays.slow_minutes(road) + margin
     if driver.driving_left() < needed {
-      @stop_short(edit turn, needed)
+      @stop_short(edit turn, road, needed)
       return false
     }
   }

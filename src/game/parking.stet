@@ -6,6 +6,9 @@ const ramp_ticket = 250
 // After this long in a space or on a ramp, a rig goes on resting in the yard.
 const longest_stay = weekly_rest
 
+// Where a driver could go from the lot that they're trying, if it's full.
+type Prospect = fallback(Rest) | nowhere_left | stopped_short(ShortStop)
+
 fn Rig.take_rest(edit self, edit turn: Turn, rest: Rest) -> Progress {
   proved require @log.activity is not :towed(_)
   claim is_accounted_for(old self, self, old turn, turn)
@@ -15,15 +18,17 @@ fn Rig.take_rest(edit self, edit turn: Turn, rest: Rest) -> Progress {
 
   if not @head_for(edit turn, rest.at) { return :busy }
 
-  if not @bed_down(edit turn, has_fallback: not rest.fallbacks.is_empty()) {
-    @route[0] = :rest(rest.from_fallback(0))
-    return :next_step
-  }
+  if not @bed_down(edit turn, @prospect(rest, turn.now)) { return :next_step }
 
   end = rest.end(began: turn.now - @log.hours_at(turn.now).rested)
   if end <= turn.now { return @finish_step() }
   @stay_parked(edit turn, end)
   :busy
+}
+
+fn Rig.prospect(self, rest: Rest, now: Minute) -> Prospect {
+  if rest.fallbacks.is_empty() or @log.hours_at(now).driving_left() == 0 { return :nowhere_left }
+  :fallback(rest.from_fallback(0))
 }
 
 // A driver who's asleep at a fallback of a new route's first step takes that rest where they are.
@@ -35,9 +40,11 @@ fn Rig.rest_here_if_listed(edit self) {
 }
 
 // A driver who has less than the `needed` minutes for their next road rests where they are.
-fn Rig.stop_short(edit self, edit turn: Turn, needed: Int) {
+fn Rig.stop_short(edit self, edit turn: Turn, road: Road, needed: Int) {
+  driver = @log.hours_at(turn.now)
   was_parked = @log.activity is :parked(_, _)
-  _ = @bed_down(edit turn, has_fallback: false)
+  stop = ShortStop { minutes_left: driver.driving_left(), toward: road.to }
+  _ = @bed_down(edit turn, :stopped_short(stop))
 
   // One who has pulled in on the way to bed takes that rest here.
   if not was_parked and @route.first() is some(:rest(rest)) {
@@ -45,7 +52,7 @@ fn Rig.stop_short(edit self, edit turn: Turn, needed: Int) {
     @route[0] = :rest(rest.only_at(@place()))
     @stay_parked(edit turn, end)
   } else {
-    @stay_parked(edit turn, turn.now + @log.hours_at(turn.now).rest_needed(needed))
+    @stay_parked(edit turn, turn.now + driver.rest_needed(needed))
   }
 }
 
@@ -54,7 +61,7 @@ fn Rig.stop_short(edit self, edit turn: Turn, needed: Int) {
 fn Rig.stand_down(edit self, edit turn: Turn) {
   claim is_accounted_for(old self, self, old turn, turn)
 
-  _ = @bed_down(edit turn, has_fallback: false)
+  _ = @bed_down(edit turn, :nowhere_left)
 
   sleep_left = daily_rest - @log.hours_at(turn.now).rested
   if sleep_left > 0 and @log.activity is not :parked(_, :yard) {
@@ -66,20 +73,24 @@ fn Rig.stand_down(edit self, edit turn: Turn) {
 
 // Parks the rig where it is, unless the lot is full and the driver can go on to a fallback. Returns
 // whether it's parked.
-fn Rig.bed_down(edit self, edit turn: Turn, has_fallback: Bool) -> Bool {
+fn Rig.bed_down(edit self, edit turn: Turn, prospect: Prospect) -> Bool {
   claim is_accounted_for(old self, self, old turn, turn)
   claim result == (@log.activity is :parked(_, _))
 
-  if @log.activity is :parked(_, _) or @try_lot(edit turn) { return true }
-  if has_fallback and @log.hours_at(turn.now).driving_left() > 0 { return false }
-  @park_on_ramp(edit turn)
+  if @log.activity is :parked(_, _) or @try_lot(edit turn, prospect) { return true }
+  if prospect is :fallback(rest) {
+    @route[0] = :rest(rest)
+    return false
+  }
+
+  @park_on_ramp(edit turn, prospect)
   true
 }
 
 // Returns whether the rig got a space.
-fn Rig.try_lot(edit self, edit turn: Turn) -> Bool {
+fn Rig.try_lot(edit self, edit turn: Turn, prospect: Prospect) -> Bool {
   if turn.lot.admit(:rig) {
-    @park(edit turn, :lot)
+    @park(edit turn, :lot, prospect)
     return true
   }
 
@@ -88,22 +99,24 @@ fn Rig.try_lot(edit self, edit turn: Turn) -> Bool {
   false
 }
 
-fn Rig.park_on_ramp(edit self, edit turn: Turn) {
-  @park(edit turn, :ramp)
+fn Rig.park_on_ramp(edit self, edit turn: Turn, prospect: Prospect) {
+  @park(edit turn, :ramp, prospect)
   @add_payment(edit turn, :ticket, -ramp_ticket)
 }
 
-fn Rig.park(edit self, edit turn: Turn, berth: Berth) {
+fn Rig.park(edit self, edit turn: Turn, berth: Berth, prospect: Prospect = :nowhere_left) {
   @begin(edit turn, :parked(@place(), berth), none)
   full_lots = replace(edit @full_lots, [])
-  if not full_lots.is_empty() {
-    no_time_to_go_on = berth is :ramp and @log.hours_at(turn.now).driving_left() == 0
+  short_stop: ShortStop? = if prospect is :stopped_short(stop) { stop } else { none }
+  if not full_lots.is_empty() or short_stop is not none {
+    lacks_time = short_stop is not none or @log.hours_at(turn.now).driving_left() == 0
     turn.nights.push(Night {
       full_lots,
       parked: turn.now,
       place: @place(),
       berth,
-      no_time_to_go_on,
+      no_time_to_go_on: berth is :ramp and lacks_time,
+      short_stop,
     })
   }
 }

@@ -11,7 +11,7 @@ import ./hours { daily_rest, weekly_rest }
 import ./logbook { Activity, Berth, Entry, Logbook }
 import ./lot { Lot }
 import ./luck { Luck }
-import ./records { FullLot, Night, Payment, Reason }
+import ./records { FullLot, Night, Payment, Reason, ShortStop }
 import ./route { Margin, Rest, Step }
 
 pub type Rig {

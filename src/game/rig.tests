@@ -630,6 +630,12 @@ test "with a margin of 0, a driver sleeps at the junction before a road that the
   expect trip.money().is_empty() and trip.rig.balance == -705
   expect expected.entries.map(((entry, _)) => entry) == trip.turn.entries
   expect expected.payments == trip.turn.payments
+
+  [night] = trip.turn.nights else panic("there was one night")
+  expect (night.place, night.berth) == (:juniper, :lot) and night.full_lots.is_empty()
+  expect words.night(night)
+    == "You stopped short with 1 h 13 min left to drive, too little to risk the road to Twin Silos. "
+      + "At 09:47 you found a space at Juniper Junction."
 }
 
 // A rig on its last road, which will have so many minutes of the day left when it arrives.
@@ -681,6 +687,11 @@ fn haul_after_late_loading(margin: Margin?) -> Trip {
 test "a margin turns a recovery at a dock into a night on the ramp" {
   var careful = haul_after_late_loading(margin: 0), careless = haul_after_late_loading(margin: none)
   careful.expect_night_on_ramp(monday(22, 15), tuesday(8, 15))
+  [night] = careful.turn.nights else panic("there was one night")
+  expect night.full_lots.map(it => it.place) == [:marrow_city] and night.berth == :ramp
+  expect night.short_stop == ShortStop { minutes_left: 0, toward: :big_als }
+  expect words.night(night).contains("no time to go on")
+
   careless.run_until(tuesday(0))
   expect careless.money() == [(monday(22, 15), -750)]
 }
@@ -761,4 +772,17 @@ test "a pickup that closes during a stop short is charged when the driver would 
   trip.book_from_town(monday(20), monday(23))
   trip.follow(haul, margin: 60)
   expect trip.money() == [(tuesday(6), -150)] and trip.stays() == [(:twin_silos, :lot, 600)]
+}
+
+test "a stop short's one account has the full lots that were tried before it" {
+  var trip = nearing_with(200, :marrow_city, monday(20))
+  trip.full = [:marrow_city, :twin_silos]
+  trip.order([:rest(city_or_silos)])
+  trip.run_until(monday(20, 10))
+  trip.follow([:go(:coldwater)], margin: 60)
+
+  [night] = trip.turn.nights else panic("there was one night")
+  expect night.full_lots.map(it => it.place) == [:marrow_city, :twin_silos]
+  expect night.short_stop == ShortStop { minutes_left: 165, toward: :coldwater }
+  expect night.berth == :ramp and night.no_time_to_go_on
 }
