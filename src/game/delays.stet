@@ -20,6 +20,18 @@ pub fn slow_minutes(road: Road) -> Int {
   road.miles + if road.from.is_town or road.to.is_town { road.miles / 2 } else { road.miles / 20 }
 }
 
+// The slow minutes of all the roads on the shortest way to `goal`.
+pub fn slow_minutes_between(from: Place, goal: Place) -> Int {
+  var place = from, minutes = 0
+  while place != goal {
+    road = atlas.next_road(place, goal)
+    minutes += slow_minutes(road)
+    place = road.to
+  }
+
+  minutes
+}
+
 table slowdown_percent(hour_of_day: Int, is_near_town: Bool) -> Int {
   7..=8 or 16..=17 | true  => 50
   6..=19           | true  => 15

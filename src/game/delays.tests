@@ -22,3 +22,10 @@ test "a road's slow minutes are its usual time in the day's worst hour" {
     }
   }
 }
+
+test slow_minutes_between {
+  :juniper, :juniper     => 0
+  :marrow_city, :big_als => 60
+  :marrow_city, :juniper => 146
+  :port_ansel, :juniper  => 321
+}

@@ -7,7 +7,7 @@ const ramp_ticket = 250
 const longest_stay = weekly_rest
 
 // Where a driver could go from the lot that they're trying, if it's full.
-type Prospect = fallback(Rest) | nowhere_left | stopped_short(ShortStop)
+type Prospect = fallback(Rest) | nowhere_left | out_of_reach | stopped_short(ShortStop)
 
 fn Rig.take_rest(edit self, edit turn: Turn, rest: Rest) -> Progress {
   proved require @log.activity is not :towed(_)
@@ -27,8 +27,16 @@ fn Rig.take_rest(edit self, edit turn: Turn, rest: Rest) -> Progress {
 }
 
 fn Rig.prospect(self, rest: Rest, now: Minute) -> Prospect {
-  if rest.fallbacks.is_empty() or @log.hours_at(now).driving_left() == 0 { return :nowhere_left }
-  :fallback(rest.from_fallback(0))
+  if rest.fallbacks.is_empty() { return :nowhere_left }
+  index = rest.fallbacks.find_where(it => @is_within_reach(it, now)) else return :out_of_reach
+  :fallback(rest.from_fallback(index))
+}
+
+// With no margin, a driver sets off for any fallback so long as they have a minute left.
+fn Rig.is_within_reach(self, lot: Place, now: Minute) -> Bool {
+  left = @log.hours_at(now).driving_left()
+  margin = @margin else return left > 0
+  left >= delays.slow_minutes_between(@place(), lot) + margin
 }
 
 // A driver who's asleep at a fallback of a new route's first step takes that rest where they are.
@@ -109,7 +117,8 @@ fn Rig.park(edit self, edit turn: Turn, berth: Berth, prospect: Prospect = :nowh
   full_lots = replace(edit @full_lots, [])
   short_stop: ShortStop? = if prospect is :stopped_short(stop) { stop } else { none }
   if not full_lots.is_empty() or short_stop is not none {
-    lacks_time = short_stop is not none or @log.hours_at(turn.now).driving_left() == 0
+    lacks_time =
+      prospect is :out_of_reach | :stopped_short(_) or @log.hours_at(turn.now).driving_left() == 0
     turn.nights.push(Night {
       full_lots,
       parked: turn.now,

@@ -786,3 +786,51 @@ test "a stop short's one account has the full lots that were tried before it" {
   expect night.short_stop == ShortStop { minutes_left: 165, toward: :coldwater }
   expect night.berth == :ramp and night.no_time_to_go_on
 }
+
+// A rig finds Marrow City full on Monday at 21:00, with a margin of 30.
+fn turned_away(left: Int, fallbacks: [Place], full: [Place] = []) -> Trip {
+  var trip = nearing_with(left, :marrow_city, monday(21))
+  trip.full = [Place.marrow_city] + full
+  trip.order([:rest(Rest { at: :marrow_city, fallbacks, hours: 12 }), :go(:lantern_hill)], 30)
+  trip
+}
+
+test "a driver with a margin skips a fallback that's out of reach" {
+  (left, place, parked) = each(
+    (176, Place.juniper, monday(23, 5)),
+    (175, Place.big_als, monday(21, 40)),
+    (90, Place.big_als, monday(21, 40)),
+  )
+  var trip = turned_away(left, [:juniper, :big_als])
+  trip.run_until(tuesday(0))
+  [night] = trip.turn.nights else panic("there was one night")
+  expect (night.place, night.berth, night.parked) == (place, :lot, parked)
+  expect night.full_lots.size == 1 and night.short_stop is none and trip.money().is_empty()
+}
+
+test "if all are skipped, they take the whole rest on the ramp" {
+  var trip = turned_away(89, [:juniper, :big_als])
+  trip.expect_night_on_ramp(monday(21), tuesday(9))
+  [night] = trip.turn.nights else panic("there was one night")
+  expect night.full_lots.size == 1 and night.short_stop is none
+  expect words.night(night).contains("no time to go on")
+}
+
+test "a second full lot's account blames the time only if a fallback was skipped from there" {
+  skips_last = each(false, true)
+  fallbacks: List<Place> = if skips_last { [:big_als, :juniper] } else { [:juniper, :big_als] }
+  var trip = turned_away(175, fallbacks, full: [:big_als])
+  trip.run_until(tuesday(0))
+  [night] = trip.turn.nights else panic("there was one night")
+  expect (night.place, night.berth, night.no_time_to_go_on) == (:big_als, :ramp, skips_last)
+}
+
+test "a wreck on the way to a fallback can make a driver stop short of it" {
+  var trip = turned_away(176, [:juniper])
+  trip.turn.luck = luck_with_wreck(:marrow_city, :twin_silos, monday(21))
+  trip.run_until(tuesday(0))
+  [night] = trip.turn.nights else panic("there was one night")
+  expect night.full_lots.map(it => it.place) == [:marrow_city] and night.place == :twin_silos
+  expect night.short_stop == ShortStop { minutes_left: 81, toward: :juniper }
+  expect trip.rig.log.until == tuesday(10, 35)
+}

@@ -15,7 +15,7 @@ const longest_rest_hours = 365 * 24
 
 pub type RestHours = Int where 1 <= it <= longest_rest_hours
 
-// The driver tries the lot `at`, and then each fallback in order while they have time to drive.
+// The driver tries the lot `at`, and then in order each fallback that they have time for.
 pub data Rest {
   at: Place,
   fallbacks: List<Place> = [],
