@@ -44,7 +44,7 @@ Margins
 - A driver who stops short and isn't parked tries that place's lot, or else takes its ramp and one ticket, and gets one account of the night either way. One who's parked keeps their berth and their rest, with no ticket or account.
 - They rest until they've had 10 unbroken hours, or 34 if the week has too little left for the road and the margin, and go on with the same step. But one who wasn't parked and was heading for a `rest` takes that rest there instead, however short it is.
 - At a full lot, they skip each next fallback unless they have the slow minutes of all the roads to it, plus the margin once. A skipped fallback isn't tried later. Each road on the way still needs its own time, so a wreck can make them stop short of a fallback.
-- Sending back the route and margin that `GET /rig` shows costs no sleep, space or ticket.
+- Sending back the route and margin that `GET /rig` shows changes nothing, if there's a margin. So it doesn't bring a missed pickup's fee forward. The one exception is for rule 10: if the first step is a rest that names the driver's lot or ramp, and would outlast their stop short, they sleep on and take it there.
 
 Routes and loads
 - A parked or waiting rig acts on new orders at once. Any other first finishes its road, its dock work or its tow.

@@ -47,6 +47,15 @@ fn Rig.rest_here_if_listed(edit self) {
   }
 }
 
+// Whether the first step is a rest that names the driver's lot or ramp, and outlasts their stay.
+fn Rig.is_due_to_leave_mid_rest(self, now: Minute) -> Bool {
+  @log.activity is :parked(place, :lot | :ramp)
+    and @route.first() is some(:rest(rest))
+    and (rest.at == place or rest.fallbacks.has(place))
+    and @log.until is some(leaves)
+    and leaves < rest.end(began: now - @log.hours_at(now).rested)
+}
+
 // A driver who has less than the `needed` minutes for their next road rests where they are.
 fn Rig.stop_short(edit self, edit turn: Turn, road: Road, needed: Int) {
   driver = @log.hours_at(turn.now)
@@ -165,4 +174,8 @@ spec fn sleeps_on(was: Logbook, log: Logbook, rest: Rest, now: Minute) -> Bool {
   log.activity == was.activity
     and log.since == was.since
     and log.until == waking_time(was, rest, now)
+}
+
+spec fn sleeps_past(was: Logbook, log: Logbook, rest: Rest, now: Minute) -> Bool {
+  log == was and if log.until is some(end) { end >= waking_time(was, rest, now) } else { true }
 }

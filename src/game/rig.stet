@@ -104,14 +104,24 @@ pub fn Rig.set_route(edit self, edit turn: Turn, steps: [Step], margin: Margin?)
       and steps.first() is some(:rest(rest))
       and is_mid_rest(old @log, [rest.at] + rest.fallbacks, rest, turn.now) {
     sleeps_on(old @log, @log, rest, turn.now)
+      or (is_sent_back(old self, steps, margin) and sleeps_past(old @log, @log, rest, turn.now))
   }
 
   in_trailer = if @log.activity is :unloading(_, _) { none } else { @trailer?.id }
   route.validate(steps, @booked.map(load => load.id), in_trailer, turn.now)
+
+  // Looking at the same orders afresh could end a stop short early, as by dropping a missed pickup.
+  is_unchanged = margin is not none and margin == @margin and steps == @route
+  if is_unchanged and not @is_due_to_leave_mid_rest(turn.now) { return }
+
   @route = steps
   @margin = margin
   @rest_here_if_listed()
   @reconsider(edit turn)
+}
+
+spec fn is_sent_back(rig: Rig, steps: [Step], margin: Margin?) -> Bool {
+  rig.margin is not none and margin == rig.margin and steps == rig.route
 }
 
 // A rig that's standing idle acts on new orders at once. Any other finishes what it's doing.

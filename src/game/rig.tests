@@ -834,3 +834,46 @@ test "a wreck on the way to a fallback can make a driver stop short of it" {
   expect night.short_stop == ShortStop { minutes_left: 81, toward: :juniper }
   expect trip.rig.log.until == tuesday(10, 35)
 }
+
+// Follows a route, and sends back what the rig shows every so often.
+fn Trip.nag(edit self, steps: [Step], margin: Margin) {
+  @order(steps, margin)
+  while @rig.log.until is not none {
+    @run_until(@turn.now + 37)
+    @order(@rig.route, @rig.margin)
+  }
+}
+
+test "sending back a route and its margin costs a driver who has stopped short nothing" {
+  nap = Step.rest(Rest { at: :twin_silos, hours: 1 })
+  later_nap = Step.rest(Rest { at: :coldwater, fallbacks: [:twin_silos], hours: each(1, 5, 10) })
+  routes: List<List<Step>> = [
+    [:go(:coldwater)],
+    [later_nap, :go(:marrow_city)],
+    [nap, later_nap, :go(:marrow_city)],
+    haul,
+    haul + [:go(:twin_silos), :go(:juniper)],
+  ]
+  steps = each(routes)
+  var left_alone = nearing(:twin_silos, each(Limit.all).leaving(100))
+  if each(false, true) { left_alone.full = Place.all }
+  left_alone.book_from_town(monday(20), monday(23))
+  var nagged = copy left_alone
+
+  left_alone.follow(steps, margin: 60)
+  nagged.nag(steps, margin: 60)
+  expect nagged.turn.entries == left_alone.turn.entries
+  expect nagged.turn.payments == left_alone.turn.payments
+  expect nagged.turn.nights == left_alone.turn.nights
+}
+
+test "if the route that's sent back names their lot for a longer rest, they sleep on for that" {
+  var trip = nearing_with(100, :twin_silos, monday(20))
+  long_rest = Rest { at: :coldwater, fallbacks: [:twin_silos], hours: 12 }
+  trip.order([:rest(Rest { at: :twin_silos, hours: 1 }), :rest(long_rest)], margin: 0)
+  trip.run_until(monday(22))
+  expect trip.rig.route == [:rest(long_rest)] and trip.rig.log.until == tuesday(6)
+
+  trip.follow(trip.rig.route, margin: 0)
+  expect trip.stays() == [(:twin_silos, :lot, 720)]
+}
