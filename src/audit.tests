@@ -1,11 +1,12 @@
 // Checks the records of whole games as an inspector would. The checks are written from NOTES.md's
 // rules, and use none of the code that counts hours, spaces or money.
-import ./game/atlas { Place }
+import ./game/atlas { Place, Road }
 import ./game/clock { Minute }
 import ./game/crowd
 import ./game/freight { Load }
 import ./game/logbook { Berth, Entry }
-import ./game/records { Reason }
+import ./game/records { Night, Reason }
+import ./game/route { Margin }
 import ./seasons { Booking, Career, Season, Style, play_season }
 
 // Checks one rig a minute at a time, and returns the most that it drove in a week.
@@ -31,9 +32,13 @@ fn audit_logbook(career: Career) -> Int {
       if is_out_of_time { expect entry.activity == :parked(full.place, :ramp) }
     }
 
+    left =
+      max(0, min(min(660 - today, 3600 - this_week), 840 - (minute - (shift_began else minute))))
     for night in career.nights.filter(it => it.parked == minute) {
-      expect night.no_time_to_go_on == (is_out_of_time and night.berth is :ramp)
+      audit_night(career, night, left)
     }
+
+    audit_margin(career, index, left)
 
     // Whatever a parked driver leaves for, they have time to drive.
     if rest > 0 and entry.activity is not :parked(_, _) {
@@ -66,6 +71,53 @@ fn audit_logbook(career: Career) -> Int {
   expect career.payments.filter(it => it.reason is :recovery(_)).map(it => it.at) == tows
   expect career.payments.sum(it => it.amount) == career.rig.balance
   busiest_week
+}
+
+// The margins that a driver had in some minute. There are two if a route was sent in it.
+fn margins_at(career: Career, minute: Minute) -> List<Margin?> {
+  earlier: Margin? = if career.margins.last_where(it => it.0 < minute) is some((_, margin)) {
+    margin
+  } else {
+    none
+  }
+
+  [earlier] + career.margins.filter(it => it.0 == minute).map(it => it.1)
+}
+
+fn slow(road: Road) -> Int {
+  road.miles * (if road.from.is_town or road.to.is_town { 150 } else { 105 }) / 100
+}
+
+// Checks why an account says that a driver with `left` minutes parked where they did.
+fn audit_night(career: Career, night: Night, left: Int) {
+  margins = margins_at(career, night.parked).filter_map(it => it)
+  if night.short_stop is some(stop) {
+    road = atlas.next_road(night.place, stop.toward)
+    expect road.to == stop.toward and stop.minutes_left == left
+    expect margins.any(margin => left < slow(road) + margin)
+    expect night.berth is not :yard and night.no_time_to_go_on == (night.berth is :ramp)
+  } else if margins.is_empty() or left == 0 or night.berth is not :ramp {
+    expect night.no_time_to_go_on == (left == 0 and night.berth is :ramp)
+  }
+}
+
+fn is_unfinished(entry: Entry) -> Bool {
+  entry.activity is :driving(road, traffic) and entry.to - entry.from < road.miles + traffic
+}
+
+// Checks that a line which began with `left` minutes is one that the driver's margin allows.
+fn audit_margin(career: Career, index: Int, left: Int) {
+  entry = career.entries[index]
+  is_open = index == career.entries.size - 1
+  expect margins_at(career, entry.from).any(given => {
+    margin = given else return true
+    match entry.activity {
+      :driving(road, _) =>
+        left >= slow(road) + margin and (margin < 60 or is_open or not is_unfinished(entry))
+      :towed(_) => is_unfinished(career.entries[index - 1])
+      else => true
+    }
+  })
 }
 
 // A rig gets from place to place only by driving the whole road, or behind a wrecker.
@@ -247,6 +299,14 @@ test "every logbook, lot and payment passes an audit" (seed: u32) {
 }
 
 test "so do they when everyone races for one lot" (seed: u32) { audit(play_season(:rush, seed)) }
+
+test "and when they give their routes margins" (seed: u32) { audit(play_season(:careful, seed)) }
+
+test "a careful season has stops short in lots and on ramps, and searches that lack time" {
+  nights = play_season(:careful, 1).careers.flat_map(it => it.nights)
+  expect Set.of(nights.filter(it => it.short_stop is not none).map(it => it.berth)).size == 2
+  expect nights.any(it => it.short_stop is none and it.no_time_to_go_on)
+}
 
 test "a season reaches the weekly limit, each way that a full lot can end, and a player who leaves" {
   season = play_season(:long_haul, 7)

@@ -9,14 +9,16 @@ import ./game/freight { Load, LoadId }
 import ./game/logbook { Entry }
 import ./game/records { Night, Payment }
 import ./game/rig { Rig }
-import ./game/route { Rest, Step }
+import ./game/route { Margin, Rest, Step }
 import ./state { State }
 import ./world
 
 // A player acts up to `gap` minutes after the last one did. In a rush, they crowd around one town.
+// Careful players haul as the others do, and give most of their routes a margin.
 pub table Style | players: Int | days: Int | gap: Int {
   long_haul     | 6            | 14        | 600
   rush          | 30           | 2         | 20
+  careful       | 6            | 14        | 600
 }
 
 // One player's records, as they were when the player left or the season ended. The last entry is
@@ -24,6 +26,7 @@ pub table Style | players: Int | days: Int | gap: Int {
 pub data Career {
   owner: Text,
   joined: Minute,
+  margins: List<(Minute, Margin?)>,  // when each route was sent, and with what margin
   rig: Rig,
   entries: List<Entry>,
   payments: List<Payment>,
@@ -39,6 +42,7 @@ pub data Booking { owner: Text, load: Load, at: Minute, given_up: Minute? = none
 pub data Season {
   state: State,
   joined: Map<Text, Minute> = Map(),
+  margins: Map<Text, List<(Minute, Margin?)>> = Map(),
   careers: List<Career> = [],
   bookings: List<Booking> = [],
   interruptions: List<Interruption> = [],
@@ -56,6 +60,7 @@ fn Season.close_career(edit self, owner: Str, end: Minute) {
   @careers.push(Career {
     owner,
     joined: @joined.get(owner) else panic("they joined"),
+    margins: @margins.get(owner) else [],
     entries: @state.entries.all().under(owner).values() + [rig.log.open_entry(end)],
     payments: @state.payments.all().under(owner).values(),
     nights: @state.nights.all().under(owner).values(),
@@ -140,6 +145,15 @@ fn rush_route(state: State, edit dice: random.Rng) -> List<Step> {
   steps
 }
 
+fn careful_margin(edit dice: random.Rng) -> Margin? {
+  match dice.below(6) {
+    0 => none
+    1 => 0
+    2 => 60
+    else => dice.between(0, 180)
+  }
+}
+
 // One player comes to the game, and what they do is one change. Returns who that was.
 fn Season.visit(edit self, edit dice: random.Rng, style: Style) -> Text {
   owners = @state.rigs.all().keys()
@@ -160,13 +174,15 @@ fn Season.visit(edit self, edit dice: random.Rng, style: Style) -> Text {
   if mood <= 4 { @cancel_a_load(edit dice, owner) }
   if mood <= 2 { return owner }
 
-  if style is :long_haul { @book_a_load(edit dice, owner) }
+  if style is not :rush { @book_a_load(edit dice, owner) }
   steps = match style {
-    :long_haul => long_haul_route(@state, edit dice, rig_of(@state, owner))
+    :long_haul | :careful => long_haul_route(@state, edit dice, rig_of(@state, owner))
     :rush => rush_route(@state, edit dice)
   }
 
-  @act(owner, state => order(edit state, owner, steps))
+  margin = if style is :careful { careful_margin(edit dice) } else { none }
+  @margins.get_or_insert(owner, []).push((@now(), margin))
+  @act(owner, state => order(edit state, owner, steps, margin))
   owner
 }
 

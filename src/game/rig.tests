@@ -877,3 +877,60 @@ test "if the route that's sent back names their lot for a longer rest, they slee
   trip.follow(trip.rig.route, margin: 0)
   expect trip.stays() == [(:twin_silos, :lot, 720)]
 }
+
+// A driver comes into Juniper Junction with `spare` minutes left of one limit. They're sent on to
+// Twin Silos before they arrive, or once they've been parked in a berth for some minutes.
+data Onward { limit: Limit, spare: Reserve, margin: Margin, parked: (Berth, Delay)?, is_full: Bool }
+
+type Reserve = Int where 0 <= it <= 300
+
+fn Onward.check(self) {
+  used = match @limit {
+    :day => Used { today: 660 - @spare, shift: 660 - @spare, week: 660 - @spare }
+    :shift => Used { today: 300, shift: 840 - @spare, week: 300 }
+    :week => Used { today: 300, shift: 300, week: 3600 - @spare }
+  }
+
+  var trip = nearing(:juniper, used), rested = 0
+  if @is_full { trip.full = [:juniper] }
+  if @parked is some((berth, minutes)) {
+    trip.full = if berth is :ramp { [:juniper] } else { [] }
+    trip.order([:rest(Rest { at: :juniper, hours: 48 })])
+    trip.run_until(monday(20))
+    if berth is :yard { trip.rig.park(edit trip.turn, :yard) }
+    trip.run_until(monday(20, minutes))
+    rested = minutes
+  }
+
+  // This counts the rest a minute at a time, by NOTES.md's rules, until there's time for the road.
+  needed = 94 + @margin
+  while (rested < 600 and (660 - used.today < needed or 840 - used.shift - rested < needed))
+      or (rested < 2040 and 3600 - used.week < needed) {
+    rested += 1
+  }
+
+  trip.order([:go(:twin_silos)], @margin)
+  trip.run_until(monday(20, rested))
+  expect trip.rig.log.activity is :driving(_, _) and trip.rig.log.since == monday(20, rested)
+
+  pulls_in = @parked is none and rested > 0
+  is_on_ramp = @parked is some((:ramp, _)) or (pulls_in and @is_full)
+  expect trip.money() == if is_on_ramp { [(monday(20), -250)] } else { [] }
+  expect trip.turn.nights.count(it => it.short_stop is not none) == if pulls_in { 1 } else { 0 }
+  if 0 < rested <= 2040 { expect trip.stays().map(it => it.2) == [rested] }
+}
+
+test "a driver with a margin sets out in the first minute that they have time" (onward: Onward) {
+  onward.check()
+}
+
+test "that holds at the edge of each limit, whether they're arriving or parked" {
+  margin = each(0, 60, 180)
+  Onward {
+    limit: each(Limit.all),
+    spare: each(0, 93 + margin, 94 + margin, 95 + margin),
+    margin,
+    parked: if each(false, true) { (each(Berth.all), each(0, 1, 2, 599, 600, 2039)) } else { none },
+    is_full: each(false, true),
+  }.check()
+}
