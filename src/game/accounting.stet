@@ -1,9 +1,12 @@
 // What a rig's turns and orders are proved to keep in step with their records.
 part of rig
 
-// All that a rig does is recorded, and only the end of an unloading pays for a load.
+// All that a rig does is recorded, and only the end of an unloading pays for a load. With a margin,
+// no tow begins.
 spec fn is_accounted_for(was: Rig, rig: Rig, before: Turn, after: Turn) -> Bool {
-  records_add_up(was, rig, before, after) and loads_paid(after) == loads_paid(before)
+  records_add_up(was, rig, before, after)
+    and loads_paid(after) == loads_paid(before)
+    and (rig.margin is none or rig.log.activity is not :towed(_) or rig.log == was.log)
 }
 
 spec fn records_add_up(was: Rig, rig: Rig, before: Turn, after: Turn) -> Bool {

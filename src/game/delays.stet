@@ -6,6 +6,9 @@ import ./luck { Luck }
 
 // A clear road takes a minute a mile, and this is what traffic adds for a truck that sets out now.
 pub fn traffic_minutes(luck: Luck?, road: Road, now: Minute) -> Int {
+  // A wreck adds an hour at most to the worst usual traffic.
+  claim if road.miles >= 0 { road.miles + result <= slow_minutes(road) + 60 }
+
   is_near_town = road.from.is_town or road.to.is_town
   usual = road.miles * slowdown_percent(now.floor_div(hour).floor_mod(24), is_near_town) / 100
   known = luck else return usual
@@ -17,6 +20,10 @@ pub fn traffic_minutes(luck: Luck?, road: Road, now: Minute) -> Int {
 
 // How long a road takes in the worst usual traffic, which is without a wreck.
 pub fn slow_minutes(road: Road) -> Int {
+  claim if road.miles >= 0 {
+    result == road.miles * (if road.from.is_town or road.to.is_town { 150 } else { 105 }) / 100
+  }
+
   road.miles + if road.from.is_town or road.to.is_town { road.miles / 2 } else { road.miles / 20 }
 }
 

@@ -90,3 +90,23 @@ pub fn Hours.rest_needed(self, minutes: Int = 1) -> Int {
   if @driving_left() >= minutes { return 0 }
   if @left_this_week() < minutes { weekly_rest - @rested } else { daily_rest - @rested }
 }
+
+// Whether this much rest, and no less, leaves the driver with the `needed` minutes to drive.
+pub spec fn Hours.has_enough_after(self, rest: Int, needed: Int) -> Bool {
+  @left_after(rest) >= needed and every less in 0..rest { @left_after(less) < needed }
+}
+
+// The time that a driver has left once they've rested for some more minutes.
+spec fn Hours.left_after(self, rest: Int) -> Int {
+  unbroken = if rest > 0 { @rested + rest } else { 0 }
+  in_shift = if @shift == 0 { 840 } else { 840 - @shift - rest }
+  today = if unbroken >= 600 { 660 } else { min(660 - @driven_today, in_shift) }
+  this_week = if unbroken >= 2040 { 3600 } else { 3600 - @driven_this_week }
+  max(0, min(today, this_week))
+}
+
+// That's what the game itself counts, for any rest that fits in a Size.
+pub proof fn rest_gives_that_time(hours: Hours, rest: Size) {
+  require max(hours.rested, hours.shift) + rest < 1 << 56
+  claim hours.after(:resting, rest).driving_left() == hours.left_after(rest)
+}

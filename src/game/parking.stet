@@ -16,6 +16,8 @@ fn Rig.take_rest(edit self, edit turn: Turn, rest: Rest) -> Progress {
     result is :busy and sleeps_on(old @log, @log, rest, turn.now)
   }
 
+  claim if result is :next_step { @log.activity is not :towed(_) }
+
   if not @head_for(edit turn, rest.at) { return :busy }
 
   if not @bed_down(edit turn, @prospect(rest, turn.now)) { return :next_step }
@@ -27,6 +29,8 @@ fn Rig.take_rest(edit self, edit turn: Turn, rest: Rest) -> Progress {
 }
 
 fn Rig.prospect(self, rest: Rest, now: Minute) -> Prospect {
+  claim if result is :fallback(_) { not @log.is_out_of_time(now) }
+
   if rest.fallbacks.is_empty() { return :nowhere_left }
   index = rest.fallbacks.find_where(it => @is_within_reach(it, now)) else return :out_of_reach
   :fallback(rest.from_fallback(index))
@@ -35,7 +39,8 @@ fn Rig.prospect(self, rest: Rest, now: Minute) -> Prospect {
 // With no margin, a driver sets off for any fallback so long as they have a minute left.
 fn Rig.is_within_reach(self, lot: Place, now: Minute) -> Bool {
   left = @log.hours_at(now).driving_left()
-  margin = @margin else return left > 0
+  if left == 0 { return false }
+  margin = @margin else return true
   left >= delays.slow_minutes_between(@place(), lot) + margin
 }
 
@@ -58,6 +63,9 @@ fn Rig.is_due_to_leave_mid_rest(self, now: Minute) -> Bool {
 
 // A driver who has less than the `needed` minutes for their next road rests where they are.
 fn Rig.stop_short(edit self, edit turn: Turn, road: Road, needed: Int) {
+  claim is_accounted_for(old self, self, old turn, turn)
+  claim @log.activity is :parked(_, _)
+
   driver = @log.hours_at(turn.now)
   was_parked = @log.activity is :parked(_, _)
   stop = ShortStop { minutes_left: driver.driving_left(), toward: road.to }
@@ -91,6 +99,7 @@ fn Rig.stand_down(edit self, edit turn: Turn) {
 // Parks the rig where it is, unless the lot is full and the driver can go on to a fallback. Returns
 // whether it's parked.
 fn Rig.bed_down(edit self, edit turn: Turn, prospect: Prospect) -> Bool {
+  proved require prospect is not :fallback(_) or not @log.is_out_of_time(turn.now)
   claim is_accounted_for(old self, self, old turn, turn)
   claim result == (@log.activity is :parked(_, _))
 

@@ -86,6 +86,9 @@ pub fn Rig.take_turn(edit self, edit turn: Turn) {
     == loads_paid(old turn) + if old @log.activity is :unloading(_, _) { 1 } else { 0 }
   claim records_add_up(old self, self, old turn, turn)
 
+  // With a margin, that's the only way to be towed.
+  claim if @margin is not none and @log.activity is :towed(_) { is_cut_short(old @log) }
+
   match @log.activity {
     :driving(road, traffic) => if not @finish_road(edit turn, road, traffic) { return }
     :towed(_) => @park(edit turn, :yard)
@@ -181,6 +184,11 @@ fn Rig.begin(edit self, edit turn: Turn, activity: Activity, until: Minute?) {
   proved require activity is :parked(_, _) or not @log.is_parked_out_of_time(turn.now)
   proved require if activity is :towed(_) { @log.is_out_of_time(turn.now) }
   proved require if activity is :driving(road, traffic) { until == turn.now + road.miles + traffic }
+
+  // Whatever begins a road has first asked the margin.
+  proved require if activity is :driving(road, _) and @margin is some(margin) {
+    has_time_for(@log, road, margin, turn.now)
+  }
 
   if @log.activity is :parked(_, :lot) and activity != @log.activity { turn.lot.release_rig() }
   if @log.begin(activity, turn.now, until) is some(entry) { turn.entries.push(entry) }
