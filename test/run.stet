@@ -8,15 +8,15 @@ import web
 
 data Login is Json { name: Text, password: Text }
 data Joined is Json { token: Text }
-data Rig is Json { name: Text }
+data Rig is Json { name: Text, margin: Int? = none }
 data Entry { from: Text, to: Text }
 data Logbook is Json { entries: List<Entry> }
 
 // As many steps as a route may have, each across the whole map.
-fn longest_route() -> Text {
+fn longest_route(margin: Str) -> Text {
   steps =
     List.filled_by(100, i => if i % 2 == 0 { `{"go":"port_ansel"}` } else { `{"go":"cinder_bay"}` })
-  `{"route":[` + steps.join(",") + "]}"
+  `{"route":[` + steps.join(",") + `],"margin":` + margin + "}"
 }
 
 // Starts the server, and waits until it says that it's ready.
@@ -42,18 +42,20 @@ fn main() {
   api.auth = web.bearer_from_secret(copy token, url)
   rig = api.post_json<Rig>("/rig", json.encode(Rig { name: "Mule" }))
 
-  if api.post_json<Logbook>("/rig/forecast", longest_route()).entries.size < 1000 {
-    panic("the forecast is cut short")
+  for margin in ["null", "180"] {
+    if api.post_json<Logbook>("/rig/forecast", longest_route(margin)).entries.size < 1000 {
+      panic("the forecast is cut short")
+    }
   }
 
-  _ = api.request("/rig/route", web.Request { method: "PUT", body: :json(longest_route()) })
+  _ = api.request("/rig/route", web.Request { method: "PUT", body: :json(longest_route("60")) })
 
   // The orders are really on the disk, and the game goes on while the server is down.
   _ = exec.stop(server, :kill, 0s)
   _ = tasks.sleep(15s)  // six hours of the game
   server = start()
   _ = tasks.sleep(2s)
-  if api.get_json<Rig>("/rig") != rig { panic("the rig is lost") }
+  if api.get_json<Rig>("/rig") != Rig { ..rig, margin: 60 } { panic("the rig is lost") }
   [newer, older, ..] =
     api.get_json<Logbook>("/rig/logbook").entries else panic("the rig hasn't moved")
   if older.to != newer.from { panic("the logbook has a gap") }
