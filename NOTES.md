@@ -40,10 +40,9 @@ Hours
 - With no margin, a driver who has to leave a junction or a dock with no time left is recovered on the spot, even if that place is one of their next rest's fallbacks. One with a minute left at a full lot sets off for the next fallback.
 
 Margins
-- A route may have a margin of 0 to 180 minutes, which lasts until the next route. With one, a driver sets out on a road only if their time left is at least its slow minutes plus the margin, and otherwise stops short. It has no say about going to a dock.
-- A driver who stops short and isn't parked tries that place's lot, or else takes its ramp and one ticket, and gets one account of the night either way. One who's parked keeps their berth and their rest, with no ticket or account.
-- They rest until they've had 10 unbroken hours, or 34 if the week has too little left for the road and the margin, and go on with the same step. But one who wasn't parked and was heading for a `rest` takes that rest there instead, however short it is.
-- At a full lot, they skip each next fallback unless they have the slow minutes of all the roads to it, plus the margin once. A skipped fallback isn't tried later. Each road on the way still needs its own time, so a wreck can make them stop short of a fallback.
+- A driver who stops short tries the lot in their turn, like any arrival. Their account also has the full lots that they've tried since they last parked. One who was already parked gets no account or ticket, and still drives to a `rest` that they were heading for.
+- A rest that's taken at a stop short keeps its `hours` and `until`, however short it is, and `GET /rig` shows it there with no fallbacks.
+- A skipped fallback isn't tried later. Each road on the way to one that's within reach still needs its own time, so a wreck can make a driver stop short of it.
 - Sending back the route and margin that `GET /rig` shows changes nothing, if there's a margin. So it doesn't bring a missed pickup's fee forward. The one exception is for rule 10: if the first step is a rest that names the driver's lot or ramp, and would outlast their stop short, they sleep on and take it there.
 
 Routes and loads
