@@ -17,13 +17,15 @@ None.
 11. Paging through my logbook, earnings or nights gives me every line once, newest first.
 12. With any margin I'm never recovered at a junction or a dock, and no road begun with a margin of 60 or more ends in a recovery.
 13. A margin keeps my driver off a road only while they have too little time for it, and they go on as soon as rest has given them enough.
+14. Once a load's pickup has closed, the game doesn't go on with it still among my bookings.
+15. Each booking that I cancel or miss costs me exactly one fee, and one that I pick up costs none.
 
 ## Other rules
 
 Parking
 - If the preferred lot and every fallback that's tried are full, the driver sleeps on the ramp of the last one, and pays a ticket that costs less than a recovery.
 - There's no waiting list. A truck that finds a lot full moves on or beds down on the ramp, and a space that comes free later goes to the next truck to arrive.
-- Within one minute, trucks whose rest is over leave first, then passing trucks arrive, and then rigs. Among rigs, the one that began its last road or dock work first is ahead, and an exact tie always goes to the older account.
+- Within one minute, missed loads are dropped first, then trucks whose rest is over leave, then passing trucks arrive, and then rigs. Among rigs, the one that began its last road or dock work first is ahead, and an exact tie always goes to the older account.
 - The game makes up passing trucks, so that even a game with three players has full lots. They get spaces by the same rule as rigs, arrive from 16:00 to 01:00, and stay ten hours.
 - At the end of its route, a driver tries the lot where they are, or else takes its ramp and the ticket. Once they've rested ten hours, the rig waits in that place's yard, which is free and takes no space. A new rig starts in the yard too.
 - A longer rest holds its space or ramp for 34 hours at most, and goes on in the yard.
@@ -43,21 +45,24 @@ Margins
 - A driver who stops short tries the lot in their turn, like any arrival. Their account also has the full lots that they've tried since they last parked. One who was already parked gets no account or ticket, and still drives to a `rest` that they were heading for.
 - A rest that's taken at a stop short keeps its `hours` and `until`, however short it is, and `GET /rig` shows it there with no fallbacks.
 - A skipped fallback isn't tried later. Each road on the way to one that's within reach still needs its own time, so a wreck can make a driver stop short of it.
-- Sending back the route and margin that `GET /rig` shows changes nothing, if there's a margin. So it doesn't bring a missed pickup's fee forward. The one exception is for rule 10: if the first step is a rest that names the driver's lot or ramp, and would outlast their stop short, they sleep on and take it there.
+- Sending back the route and margin that `GET /rig` shows changes nothing, if there's a margin. The one exception is for rule 10: if the first step is a rest that names the driver's lot or ramp, and would outlast their stop short, they sleep on and take it there.
 
 Routes and loads
 - A parked or waiting rig acts on new orders at once. Any other first finishes its road, its dock work or its tow.
 - A route is refused if its loads are in an impossible order, but not for being late or short of hours. It has at most 100 steps, and a rest lasts at most a year.
 - A load is posted every 15 minutes, however many play, and stays on the board until it's booked or its pickup closes. Reaching a dock in the minute that it closes is on time.
-- A missed pickup is charged at the rig's next stop or junction while that step is in progress, or when its parked driver would have left, and both of the load's steps are dropped. A booked load that's on no route stays booked until it's canceled.
+- A booked load whose loading hasn't begun is dropped in the first minute after its pickup closes, with both of its steps, and its fee is dated that minute. Loads that are dropped together are charged in the order that they were booked.
+- A drop never cuts short a road, dock work, a tow or a `rest` step. A driver who's parked only to get time for that pickup, as after a stop short, turns to the next step at once, as they would if it were canceled.
+- A forecast has each fee that falls by the minute that the rig stands idle in a yard, even for a load that its route leaves out.
 - A canceled load goes back on the board, but not for the rig that canceled it. A load in the trailer can't be canceled.
 - A balance starts at 0 and may go below it. Fuel is charged at each stop.
 
 The server
 - After an outage, the game is played forward through the missed time. Until it has caught up, orders get 503 `catching_up`, and reads show how far it has got.
+- In a game that was saved before loads were dropped, those that are overdue go in the minute that it had got to, and their fees are dated then.
 - A quick game runs on at its last pace while the server is off.
 - A start that fails, as when its port is taken, doesn't change the game's pace.
 - If the machine's clock is set back, the game waits for it, and a new pace begins only once it's back. That holds for a fast clock that's put right too, however long the wait. A game that has run at a faster pace stays ahead of UTC, less up to a minute for each change of pace.
-- One person may have several accounts, each with a rig. Holding a load costs nothing until it's canceled or missed on a route, and deleting an account wipes its debts.
+- One person may have several accounts, each with a rig. Deleting an account wipes its debts.
 - Signed-in players see each other's rig names, balances and numbers of deliveries. A name has up to 80 characters, and needn't be unique.
-- Deleting an account deletes its rig and records, frees its space, and puts loads that it hadn't picked up back on the board. It's never refused for `catching_up`: the rig plays on until the game has caught up, and goes then.
+- Deleting an account deletes its rig and records, frees its space, and puts the loads that it still had booked back on the board, with no fee. It's never refused for `catching_up`: the rig plays on until the game has caught up, and goes then.
