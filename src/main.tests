@@ -106,7 +106,11 @@ fn set_up_veteran(name: Str) -> Customer {
   cursor = owner.get("/rig/logbook?limit=1").text_at("next")
   expect owner.get("/rig/logbook?cursor={cursor}").status() == 200
 
+  // A load that's held now is dropped while the next player is set up, too late to be canceled.
+  unwanted = book(owner, newest_load()).int_at("id")
   load = book(owner, newest_load()).int_at("id")
+  expect owner.delete("/rig/loads/{unwanted}").status() == 204
+
   bedtime = `{"rest":{"at":"juniper","hours":500,"fallbacks":["twin_silos","big_als"]}}`
   delivery = step("deliver", carried)
   for route in [
@@ -379,6 +383,79 @@ test "a canceled load costs a fee, and goes back on the board for the others" wi
   })
 }
 
+// Books the load that was posted last, and returns its id and when its pickup closes.
+fn book_newest(player: TestClient) -> (Int, Moment) {
+  load = book(player, newest_load())
+  (load.int_at("id"), time.parse(load.text_at("pickup.closes")) else panic("it's a time"))
+}
+
+// Moves the clock to the start of a minute, and gives the game time to get there.
+fn skip_to(minute: Moment) {
+  move_clock(minute - Clock.now() - 1m)
+  wait(1m + 3s)
+  expect time.parse(game_time()) == minute
+}
+
+test "a load that a player has missed goes by itself, for one fee" with scenarios {
+  with_server(() => {
+    ann = sign_up("ann")
+    _ = add_rig(ann, "Mule")
+    (id, closes) = book_newest(ann)
+    skip_to(closes)
+    expect ann.get("/rig").int_at("booked.0.id") == id and ann.get("/rig").int_at("balance") == 0
+
+    wait(1m)
+    expect ann.get("/rig").int_at("booked.size") == 0 and ann.get("/rig").int_at("balance") == -150
+    expect ann.get("/standings").int_at("rigs.0.balance") == -150
+    expect ann.delete("/rig/loads/{id}").status() == 404
+    pickup = route_of([step("pick_up", id)])
+    for refusal in [ann.put("/rig/route", pickup), ann.post("/rig/forecast", pickup)] {
+      expect refusal.status() == 409 and refusal.text_at("error") == "not_booked"
+    }
+
+    skip_to(closes + day)
+    earnings = ann.get("/rig/earnings")
+    expect earnings.int_at("payments.size") == 1
+      and earnings.text_at("payments.0.kind") == "forfeit"
+    expect time.parse(earnings.text_at("payments.0.at")) == closes + 1m
+  })
+}
+
+test "a forecast shows the fees for loads that its route leaves out, and charges none"
+    with scenarios {
+  with_server(() => {
+    ann = sign_up("ann")
+    _ = add_rig(ann, "Mule")
+    for _ in 0..3 { _ = book_newest(ann) }
+    before = ann.get("/rig")
+    expect ann.post("/rig/forecast", route_of([])).int_at("profit") == 0
+    day_off = route_of([`{"rest":{"at":"juniper","hours":24}}`])
+    expect ann.post("/rig/forecast", day_off).int_at("profit") == -450
+    expect ann.get("/rig").body == before.body
+  })
+}
+
+test "whatever fails, cancellations that race a drop leave one fee" with scenarios {
+  set_time_limit(120s)
+  with_server(() => {
+    ann = sign_up("ann")
+    _ = add_rig(ann, "Mule")
+    (id, closes) = book_newest(ann)
+    skip_to(closes)
+    ends = simulate(() => tasks.map_index(3, index => {
+      _ = tasks.sleep(55s + 1s * index)
+      ann.delete("/rig/loads/{id}").end
+    }))
+
+    wait(3m)
+    earnings = ann.get("/rig/earnings")
+    expect earnings.int_at("balance") == -150 and earnings.int_at("payments.size") == 1
+    if ends.any(end => end is :status(204)) {
+      expect time.parse(earnings.text_at("payments.0.at")) == closes
+    }
+  })
+}
+
 test "the fourth rig into a lot of three comes back to its logbook, its bills and the story"
     with scenarios {
   with_server(() => {
@@ -535,8 +612,19 @@ test "an order takes effect now, even if the game's own tick hasn't come yet" wi
     match order {
       :create | :set_route => expect reply.text_at("doing.from") == now
       :book => expect reply.text_at("error") == "not_on_board"  // Its pickup has closed.
-      :cancel => expect players.ann.get("/rig/earnings").text_at("payments.0.at") == now
+      :cancel => expect reply.text_at("error") == "not_booked"  // So has this one's.
     }
+  })
+}
+
+test "so does a cancellation that's in time" with scenarios {
+  with_server(() => {
+    players = Players()
+    wait(3s)
+    move_clock(4h)
+    expect game_time() == "2027-03-01T09:00:00Z"
+    expect players.send(:cancel).status() == 204
+    expect players.ann.get("/rig/earnings").text_at("payments.0.at") == "2027-03-01T13:00:00Z"
   })
 }
 
@@ -568,7 +656,7 @@ test "an order is refused until the game has caught up, and reads show how far i
       :create => 201
       :set_route => 200
       :book => 409
-      :cancel => 204
+      :cancel => 404
     }
   })
 }

@@ -145,7 +145,7 @@ fn all_orders(before: State, after: State, is_allowed: fn(Text) -> Bool) -> Bool
 }
 
 pub fn was_due(rig: Rig?, minute: Minute) -> Bool {
-  rig is some(was) and was.log.until is some(due) and due <= minute
+  rig is some(was) and was.next_turn() is some((due, _, _)) and due <= minute
 }
 
 fn was_given_back(before: State, after: State, user: Str, id: LoadId) -> Bool {

@@ -59,12 +59,13 @@ fn advance(edit state: State, now: Moment, most_turns: Int) -> Bool {
       return true
     }
 
-    minute = next.log.until else panic("a rig with a turn to take has a time for it")
+    (minute, _, _) = next.next_turn() else panic("a rig with a turn to take has a time for it")
     if not (state.game().minute <= minute <= goal) { panic("turns come in order") }
     state.set_game(Game { ..game, minute })
 
-    // A parked rig leaves before the passing trucks of its minute arrive.
-    crowd_until = if next.log.activity is :parked(_, _) { minute - 1 } else { minute }
+    // Loads are dropped, and parked rigs leave, before the passing trucks of their minute arrive.
+    is_early = next.has_missed_load(minute) or next.log.activity is :parked(_, _)
+    crowd_until = if is_early { minute - 1 } else { minute }
     change_rig(edit state, owner, crowd_until, (rig, turn) => rig.take_turn(edit turn))
   }
 

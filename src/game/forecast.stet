@@ -21,8 +21,12 @@ pub fn Forecast.new(
   var turn = Turn { now, luck: none, lot: Lot(1) }, running_hours = trial.log.hours_before
   if trial.log.activity is :parked(_, :lot) { _ = turn.lot.admit(:rig) }
 
+  // A game that's catching up may be read before it has dropped this minute's loads.
+  if trial.has_missed_load(now) { trial.take_turn(edit turn) }
+
+  // It ends when the rig stands idle, even if that's with loads still booked.
   trial.set_route(edit turn, steps, margin)
-  while trial.log.until is some(minute) {
+  while trial.log.until is not none and trial.next_turn() is some((minute, _, _)) {
     turn.now = minute
     trial.take_turn(edit turn)
   }

@@ -29,17 +29,24 @@ pub fn Rig.cancel(edit self, edit turn: Turn, id: LoadId) {
   @reconsider(edit turn)
 }
 
+// The first minute in which a booked load will have been missed.
+fn Rig.next_drop(self) -> Minute? {
+  (try @booked.min_by(it => it.pickup.closes)).pickup.closes + 1
+}
+
+pub fn Rig.has_missed_load(self, now: Minute) -> Bool { @booked.any(it => it.pickup.closes < now) }
+
+fn Rig.drop_missed_loads(edit self, edit turn: Turn) {
+  for load in @booked.filter(it => it.pickup.closes < turn.now) { @forfeit(edit turn, load.id) }
+}
+
 fn Rig.pick_up(edit self, edit turn: Turn, id: LoadId) -> Progress {
+  require not @has_missed_load(turn.now)
   proved require @log.activity is not :towed(_)
   claim is_accounted_for(old self, self, old turn, turn)
 
   load =
     copy @booked.first_where(it => it.id == id) else panic("a route picks up only booked loads")
-  if turn.now > load.pickup.closes {
-    @forfeit(edit turn, id)
-    return :next_step
-  }
-
   if @reach_dock(edit turn, load.pickup, id) {
     @booked.retain(it => it.id != id)
     @work_dock(edit turn, :loading(@place(), id))

@@ -1,5 +1,5 @@
-// A player's truck, and how its driver follows the route. A rig takes a turn when its activity ends
-// or its orders change, and nothing happens to it in between.
+// A player's truck, and how its driver follows the route. A rig takes a turn when its activity
+// ends, it misses a pickup or its orders change, and nothing happens to it in between.
 part accounting, driving, hauling, parking
 
 import server/store
@@ -52,10 +52,15 @@ pub fn Rig.new(name: Str, now: Minute) -> Rig { Rig { name, log: Logbook(atlas.h
 // Where the rig is, or where it's headed if it's moving.
 pub fn Rig.place(self) -> Place { @log.activity.place() }
 
-// Rigs take their turns in this order. Within a minute, parked rigs go first, so a space that's
-// left then is free for that minute's arrivals. Among those, whoever set out first is ahead.
+// Rigs take their turns in this order. Within a minute, missed loads are dropped and then parked
+// rigs go, so a space that's left then is free for that minute's arrivals. Among those, whoever set
+// out first is ahead.
 pub fn Rig.next_turn(self) -> (Minute, Int, Minute)? {
-  (try @log.until, if @log.activity is :parked(_, _) { 0 } else { 1 }, @log.since)
+  if @next_drop() is some(minute) and minute <= (@log.until else minute) {
+    return (minute, 0, @log.since)
+  }
+
+  (try @log.until, if @log.activity is :parked(_, _) { 1 } else { 2 }, @log.since)
 }
 
 // That order is the one in NOTES.md, for any two rigs.
@@ -73,8 +78,18 @@ spec fn is_ahead(one: Logbook, other: Logbook) -> Bool {
   if is_parked != (other.activity is :parked(_, _)) { is_parked } else { one.since < other.since }
 }
 
-// Ends the present activity, whose time has come, and begins the next.
+// A rig whose activity ends in the minute that it misses a load takes a turn for each.
 pub fn Rig.take_turn(edit self, edit turn: Turn) {
+  if @has_missed_load(turn.now) {
+    @drop_missed_loads(edit turn)
+    @reconsider(edit turn)
+  } else {
+    @finish_activity(edit turn)
+  }
+}
+
+// Ends the present activity, whose time has come, and begins the next.
+fn Rig.finish_activity(edit self, edit turn: Turn) {
   require @log.until == turn.now
 
   // A rig that's stopped on the road is towed, and then its driver rests.
@@ -113,7 +128,7 @@ pub fn Rig.set_route(edit self, edit turn: Turn, steps: [Step], margin: Margin?)
   in_trailer = if @log.activity is :unloading(_, _) { none } else { @trailer?.id }
   route.validate(steps, @booked.map(load => load.id), in_trailer, turn.now)
 
-  // Looking at the same orders afresh could end a stop short early, as by dropping a missed pickup.
+  // Looking at the same orders afresh could end a stop short early, by counting it as a rest.
   is_unchanged = margin is not none and margin == @margin and steps == @route
   if is_unchanged and not @is_due_to_leave_mid_rest(turn.now) { return }
 
