@@ -1,5 +1,7 @@
 // Helpers for tests that play a game on a plain State, which starts at minute 0.
+import ./game/atlas { Place }
 import ./game/clock { Minute }
+import ./game/freight { Load, LoadId, Window }
 import ./game/luck { Luck }
 import ./game/rig { Rig }
 import ./game/route { Margin, Step }
@@ -24,3 +26,18 @@ pub fn order(edit state: State, owner: Str, steps: [Step], margin: Margin? = non
 }
 
 pub fn rig_of(state: State, owner: Str) -> Rig { state.rigs.get(owner) else panic("no such rig") }
+
+// Books a made-up load. If it has closed already, the game is one that an older release saved.
+pub fn hold(
+  edit state: State,
+  owner: Str,
+  id: LoadId,
+  closes: Minute,
+  place: Place = :marrow_city,
+) {
+  var rig = rig_of(state, owner)
+  pickup = Window { place, opens: closes - 240, closes }
+  rig.book(Load { id, cargo: "lumber", pickup, delivery: pickup, pay: 1000 })
+  state.rigs.put(owner, rig)
+  state.bookings.insert(id, state.game().minute)
+}

@@ -90,12 +90,23 @@ pub State is saved_state.Stored {
 
     tx.guard_rule("no order goes ahead of a turn that has come", after_all_turns)
 
+    // A load that an older release left overdue is dropped in the game's present minute.
     in_order = lots.all_new_values(
       before.lots,
       lot => lot.now,
-      now => { rigs.all_by(it => it.next_turn).before(now).count() == 0 },
+      now => {
+        rigs.all_by(it => it.next_turn).from(before.game().minute).before(now).count() == 0
+      },
     )
+
     tx.guard_rule("no lot gets ahead of a rig that might arrive earlier", in_order)
+
+    none_left_behind = games.all_old_rows(before.games, was => {
+      now = after.game().minute
+      now == was.minute or rigs.all_by(it => it.next_turn).before(now).count() == 0
+    })
+
+    tx.guard_rule("the game doesn't go on past a turn or a missed load", none_left_behind)
 
     spaces_add_up = Place.all.all(place => {
       (lots.get(place.name)?.rigs else 0) == rigs.count_by(it => it.space, place.name)

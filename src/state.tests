@@ -1,6 +1,6 @@
 // These tests break each rule in `State.rules` on purpose. The game never does, so nothing else
 // would notice if a rule were weakened or removed.
-import ./fixtures { new_game, order, play_until, real_time, rig_of }
+import ./fixtures { hold, new_game, order, play_until, real_time, rig_of }
 import ./world
 
 // Makes an edit to a game in which Ann's rig is ten minutes into a drive.
@@ -70,6 +70,22 @@ test "a lot can't serve a later arrival first, or lose count of its rigs" {
   lot.pass_time(900)
   expect rule_broken_by(state => state.lots.put("twin_silos", lot))
     == "no lot gets ahead of a rig that might arrive earlier"
+}
+
+test "the game can't go on past a turn, or with a missed load still booked" {
+  var before = new_game(["ann"])
+  if each(false, true) {
+    hold(edit before, "ann", 7, 89)
+  } else {
+    order(edit before, "ann", [:go(:twin_silos)])
+  }
+
+  expect rig_of(before, "ann").next_turn() is some((90, _, _))
+  minute = each(90, 91)
+  broken =
+    rule_broken_from(before, "", minute, state => state.set_game(Game { ..state.game(), minute }))
+  expect broken
+    == if minute == 90 { none } else { "the game doesn't go on past a turn or a missed load" }
 }
 
 test "a logbook's line can't be erased, skipped or written twice" {

@@ -59,7 +59,9 @@ fn advance(edit state: State, now: Moment, most_turns: Int) -> Bool {
       return true
     }
 
-    (minute, _, _) = next.next_turn() else panic("a rig with a turn to take has a time for it")
+    // An older release may have left a load overdue, and its fee isn't backdated.
+    (scheduled, _, _) = next.next_turn() else panic("a rig with a turn to take has a time for it")
+    minute = if next.has_missed_load(state.game().minute) { state.game().minute } else { scheduled }
     if not (state.game().minute <= minute <= goal) { panic("turns come in order") }
     state.set_game(Game { ..game, minute })
 
