@@ -145,6 +145,9 @@ pub State is saved_state.Stored {
 
     paid_once = payees.all(owner => loads_are_paid_once(before, after, owner))
     tx.guard_rule("a load is paid for once, as it leaves its rig", paid_once)
+
+    charged_once = payees.all(owner => fees_are_charged_once(before, after, owner))
+    tx.guard_rule("a booking costs one fee, unless it's picked up", charged_once)
   }
 }
 
@@ -225,6 +228,19 @@ fn loads_are_paid_once(before: State, after: State, owner: Str) -> Bool {
   }
 
   true
+}
+
+// The fees are for just those bookings that the rig no longer holds, and hasn't delivered.
+fn fees_are_charged_once(before: State, after: State, owner: Str) -> Bool {
+  var kept = after.rigs.read(owner, rig => rig.load_ids()) else return true
+  var charged = List<LoadId>()
+  for payment in added_rows(before.payments, after.payments, owner) {
+    if payment.reason is :delivery(load, _) { kept.push(load.id) }
+    if payment.reason is :forfeit(id) { charged.push(id) }
+  }
+
+  booked = before.rigs.read(owner, rig => rig.booked.map(load => load.id)) else []
+  charged.sorted() == booked.filter(id => not kept.has(id)).sorted()
 }
 
 fn added_rows<Row: Copy + Owned>(

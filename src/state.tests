@@ -168,6 +168,31 @@ test "a load isn't paid for twice, early or to another rig, or paid for and then
   expect broken == "a load is paid for once, as it leaves its rig"
 }
 
+type Misbilling = no_fee | two_fees | fee_while_booked | fee_for_a_pickup
+
+test "a missed load isn't dropped for nothing or charged twice, and no other load is charged" {
+  (booked, load) = game_with_haul()
+  var before = copy booked
+  hold(edit before, "bo", 1000, 100)
+  expect rule_broken_from(before, "", 0, finish_haul) is none
+
+  misbilling = each(Misbilling.all)
+  broken = rule_broken_from(before, "", 0, state => {
+    if misbilling is not :fee_while_booked { finish_haul(edit state) }
+    if misbilling is :no_fee {
+      _ = state.payments.update(("bo", 0), fee => { fee.reason = :ticket })
+      return
+    }
+
+    // It's for no money, so that the balance still adds up.
+    (owner, id) = if misbilling is :two_fees { ("bo", 1000) } else { ("ann", load.id) }
+    payment = Payment { at: 0, place: :juniper, reason: :forfeit(id), amount: 0 }
+    state.payments.insert((owner, state.payments.count_under(owner)), payment)
+  })
+
+  expect broken == "a booking costs one fee, unless it's picked up"
+}
+
 test "a long history that's deleted in batches breaks no rule" {
   (booked, load) = game_with_haul()
   var state = copy booked
