@@ -4,7 +4,7 @@ import ./game/atlas { Place, Road }
 import ./game/clock { Minute }
 import ./game/crowd
 import ./game/freight { Load }
-import ./game/logbook { Berth, Entry }
+import ./game/logbook { Activity, Berth, Entry }
 import ./game/records { Night, Reason }
 import ./game/route { Margin }
 import ./seasons { Booking, Career, Season, Style, play_season }
@@ -253,9 +253,12 @@ fn audit_booking(booking: Booking, career: Career) -> Int {
   expect loadings.size + fees.size + (if is_waiting { 1 } else { 0 }) == 1
   expect loadings.all(it => max(pickup.opens, booking.at) <= it.from <= pickup.closes)
   for (at, amount) in fees {
-    expect amount == -150
-      and if booking.given_up is some(canceled) { at == canceled } else { at > pickup.closes }
+    expect amount == -150 and at == (booking.given_up else pickup.closes + 1)
   }
+
+  // Nobody still has a load to give up once its pickup has closed.
+  if is_waiting { expect booking.given_up is not none }
+  if booking.given_up is some(at) { expect at <= pickup.closes }
 
   expect unloadings.size <= loadings.size and unloadings.all(it => it.from >= delivery.opens)
   expect earned == unloadings.map(entry => {
@@ -301,6 +304,26 @@ test "every logbook, lot and payment passes an audit" (seed: u32) {
 test "so do they when everyone races for one lot" (seed: u32) { audit(play_season(:rush, seed)) }
 
 test "and when they give their routes margins" (seed: u32) { audit(play_season(:careful, seed)) }
+
+test "and when they leave loads off their routes" (seed: u32) {
+  audit(play_season(:forgetful, seed))
+}
+
+test "a forgetful season has loads that are dropped on the road, at a dock, in a tow and parked" {
+  season = play_season(:forgetful, 2)
+  var doing = List<Activity>()
+  for career in season.careers {
+    for booking in season.bookings.filter(it => it.owner == career.owner and it.given_up is none) {
+      for (at, _) in paid(career, it => it == :forfeit(booking.load.id)) {
+        doing.extend(career.entries.filter(it => it.from < at < it.to).map(it => it.activity))
+      }
+    }
+  }
+
+  expect doing.any(it => it is :driving(_, _)) and doing.any(it => it is :towed(_))
+  expect doing.any(it => it is :loading(_, _) | :unloading(_, _))
+  expect Berth.all.all(berth => doing.any(it => it == :parked(it.place(), berth)))
+}
 
 test "a careful season has stops short in lots and on ramps, and searches that lack time" {
   nights = play_season(:careful, 1).careers.flat_map(it => it.nights)

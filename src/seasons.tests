@@ -14,11 +14,13 @@ import ./state { State }
 import ./world
 
 // A player acts up to `gap` minutes after the last one did. In a rush, they crowd around one town.
-// Careful players haul as the others do, and give most of their routes a margin.
+// Careful players haul as the others do, and give most of their routes a margin. Forgetful ones do
+// too, and often leave a load that they've booked off their route.
 pub table Style | players: Int | days: Int | gap: Int {
   long_haul     | 6            | 14        | 600
   rush          | 30           | 2         | 20
   careful       | 6            | 14        | 600
+  forgetful     | 6            | 14        | 200
 }
 
 // One player's records, as they were when the player left or the season ended. The last entry is
@@ -175,12 +177,14 @@ fn Season.visit(edit self, edit dice: random.Rng, style: Style) -> Text {
   if mood <= 2 { return owner }
 
   if style is not :rush { @book_a_load(edit dice, owner) }
+  if style is :forgetful and mood >= 14 { return owner }
+
   steps = match style {
-    :long_haul | :careful => long_haul_route(@state, edit dice, rig_of(@state, owner))
+    :long_haul | :careful | :forgetful => long_haul_route(@state, edit dice, rig_of(@state, owner))
     :rush => rush_route(@state, edit dice)
   }
 
-  margin = if style is :careful { careful_margin(edit dice) } else { none }
+  margin = if style is :careful | :forgetful { careful_margin(edit dice) } else { none }
   @margins.get_or_insert(owner, []).push((@now(), margin))
   @act(owner, state => order(edit state, owner, steps, margin))
   owner
@@ -206,7 +210,7 @@ pub fn play_season(style: Style, seed: Int, stride: Int = 600) -> Season {
 
   play_until(edit season.state, 3 * style.days * 1440)
   for (owner, rig) in season.state.rigs.all().to_list() {
-    expect rig.route.is_empty() and rig.log.until is none
+    expect rig.route.is_empty() and rig.log.until is none and rig.booked.is_empty()
     season.close_career(owner, rig.log.since)
   }
 

@@ -185,6 +185,32 @@ test "an older game's overdue loads may take several changes, and its rigs carry
   expect state.entries.all().to_list() == unbooked.entries.all().to_list()
 }
 
+test "a space that's left because of a drop is free for that minute's passing trucks" {
+  var state = new_game(owners[..4])
+  arrival = crowd.arrivals(state.game().luck, :marrow_city, 720)[0]
+  late = each(0, 1)
+
+  // One rig waits at the town's dock, and drops another load first, in the same minute.
+  hold(edit state, "d", 8, arrival + 600)
+  hold(edit state, "d", 9, arrival - 1)
+  order(edit state, "d", [:pick_up(8)])
+
+  // Three fill the lot. One has time for the road to Twin Silos, but not for the one to its pickup.
+  play_until(edit state, arrival - 605)
+  for owner in owners[..3] {
+    order(edit state, owner, [:rest(Rest { at: :marrow_city, hours: 24 })])
+  }
+
+  play_until(edit state, arrival - 1)
+  hold(edit state, "c", 7, arrival - 1 + late, :cinder_bay)
+  order(edit state, "c", [:pick_up(7), :go(:twin_silos)], margin: 180)
+  expect lot_now(state, :marrow_city).rigs == 3
+
+  play_until(edit state, arrival + 1)
+  expect rig_of(state, "c").log.since == arrival + late and fees(state, "d") == [(arrival, 9)]
+  expect lot_now(state, :marrow_city).passing == if late == 0 { [arrival + 600] } else { [] }
+}
+
 // What can happen to a server. The machine's clock moves by whole minutes, in either direction.
 type Incident = clock_moves(Shift) | tick | restart(Pace)
 type Shift = Int where -3000 <= it <= 3000
