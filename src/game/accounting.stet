@@ -72,6 +72,60 @@ spec fn is_spent(log: Logbook, now: Minute) -> Bool {
   log.is_out_of_time(now) and log.hours_at(now).rested == 0
 }
 
+spec fn is_booked(rig: Rig, id: LoadId) -> Bool { rig.booked.any(it => it.id == id) }
+
+spec fn is_missed(rig: Rig, id: LoadId, now: Minute) -> Bool {
+  rig.booked.any(it => it.id == id and now > it.pickup.closes)
+}
+
+spec fn is_overdue(rig: Rig, now: Int) -> Bool { rig.booked.any(it => now > it.pickup.closes) }
+
+spec fn fees(turn: Turn) -> [Payment] { turn.payments.filter(it => it.reason is :forfeit(_)) }
+
+spec fn fees_for(turn: Turn, id: LoadId) -> Int {
+  fees(turn).count(it => it.reason == :forfeit(id))
+}
+
+// A booking ends only as its loading begins, and none is charged a fee.
+spec fn keeps_its_bookings(was: Rig, rig: Rig, before: Turn, after: Turn) -> Bool {
+  fees(after) == fees(before)
+    and (rig.booked == was.booked
+      or (rig.log.activity is :loading(_, id)
+        and rig.booked == was.booked.filter(it => it.id != id)))
+}
+
+// A load that's lost is charged one fee, and is no longer booked. Any other is charged none, and a
+// booking for it lasts until its loading begins.
+spec fn settles(was: Rig, rig: Rig, before: Turn, after: Turn, id: LoadId, is_lost: Bool) -> Bool {
+  if is_lost {
+    return fees_for(after, id) == fees_for(before, id) + 1 and not is_booked(rig, id)
+  }
+
+  is_loading = rig.log.activity is :loading(_, loaded) and loaded == id
+  fees_for(after, id) == fees_for(before, id)
+    and (is_booked(rig, id) == is_booked(was, id) or (is_loading and not is_booked(rig, id)))
+}
+
+spec fn has_only_dropped(was: Rig, rig: Rig, before: Turn, after: Turn) -> Bool {
+  is_accounted_for(was, rig, before, after)
+    and rig.log == was.log
+    and rig.margin == was.margin
+    and tickets(after) == tickets(before)
+    and full_lots_found(rig, after) == full_lots_found(was, before)
+    and (was.route.first() is not some(:rest(_)) or rig.route.first() == was.route.first())
+}
+
+// Either a load was missed and has gone for one fee, or nothing has happened to it.
+spec fn is_dropped_if_missed(was: Rig, rig: Rig, before: Turn, after: Turn, id: LoadId) -> Bool {
+  if is_missed(was, id, before.now) and not is_booked(rig, id) {
+    return fees_for(after, id) == fees_for(before, id) + 1
+  }
+
+  fees_for(after, id) == fees_for(before, id)
+    and is_booked(rig, id) == is_booked(was, id)
+    and is_missed(rig, id, before.now) == is_missed(was, id, before.now)
+}
+
 // The prices in README.md.
 spec fn price(reason: Reason) -> Int {
   match reason {

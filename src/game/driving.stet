@@ -10,6 +10,11 @@ const wrecker_wait = 90
 fn Rig.head_for(edit self, edit turn: Turn, goal: Place) -> Bool {
   proved require @log.activity is not :towed(_)
   claim is_accounted_for(old self, self, old turn, turn)
+  claim fees(turn) == fees(old turn)
+  claim if is_stuck_in_yard(old @log, turn.now) {
+    not result and @log.activity is :parked(_, :yard)
+  }
+
   claim if result { self == old self and turn == old turn }
   claim if old @margin is some(margin) and (old self).place() != goal {
     heeds_margin(old self, @log, atlas.next_road((old self).place(), goal), margin, turn.now)

@@ -21,6 +21,10 @@ pub fn Rig.book(edit self, load: Load) {
 
 pub fn Rig.cancel(edit self, edit turn: Turn, id: LoadId) {
   claim is_accounted_for(old self, self, old turn, turn)
+  claim succeeds == is_booked(old self, id)
+  claim every any_id: LoadId {
+    settles(old self, self, old turn, turn, any_id, succeeds and any_id == id)
+  }
 
   if not @booked.any(load => load.id == id) { fail BookingRefusal.not_booked }
   @canceled.push(id)
@@ -37,13 +41,22 @@ fn Rig.next_drop(self) -> Minute? {
 pub fn Rig.has_missed_load(self, now: Minute) -> Bool { @booked.any(it => it.pickup.closes < now) }
 
 fn Rig.drop_missed_loads(edit self, edit turn: Turn) {
-  for load in @booked.filter(it => it.pickup.closes < turn.now) { @forfeit(edit turn, load.id) }
+  claim has_only_dropped(old self, self, old turn, turn) and not is_overdue(self, turn.now)
+  claim every id: LoadId { is_dropped_if_missed(old self, self, old turn, turn, id) }
+
+  while @booked.first_where(it => it.pickup.closes < turn.now)?.id is some(id) {
+    invariant has_only_dropped(old self, self, old turn, turn)
+    invariant every other: LoadId { is_dropped_if_missed(old self, self, old turn, turn, other) }
+
+    @forfeit(edit turn, id)
+  }
 }
 
 fn Rig.pick_up(edit self, edit turn: Turn, id: LoadId) -> Progress {
   require not @has_missed_load(turn.now)
   proved require @log.activity is not :towed(_)
   claim is_accounted_for(old self, self, old turn, turn)
+  claim result is :busy and keeps_its_bookings(old self, self, old turn, turn)
 
   load =
     copy @booked.first_where(it => it.id == id) else panic("a route picks up only booked loads")
@@ -59,6 +72,7 @@ fn Rig.pick_up(edit self, edit turn: Turn, id: LoadId) -> Progress {
 fn Rig.deliver(edit self, edit turn: Turn) -> Progress {
   proved require @log.activity is not :towed(_)
   claim is_accounted_for(old self, self, old turn, turn)
+  claim fees(turn) == fees(old turn)
 
   load = copy @trailer else panic("a route delivers only what's in the trailer")
   if @reach_dock(edit turn, load.delivery, load.id) {

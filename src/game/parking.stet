@@ -12,6 +12,7 @@ type Prospect = fallback(Rest) | nowhere_left | out_of_reach | stopped_short(Sho
 fn Rig.take_rest(edit self, edit turn: Turn, rest: Rest) -> Progress {
   proved require @log.activity is not :towed(_)
   claim is_accounted_for(old self, self, old turn, turn)
+  claim fees(turn) == fees(old turn)
   claim if is_mid_rest(old @log, [rest.at], rest, turn.now) {
     result is :busy and sleeps_on(old @log, @log, rest, turn.now)
   }
@@ -64,6 +65,7 @@ fn Rig.is_due_to_leave_mid_rest(self, now: Minute) -> Bool {
 // A driver who has less than the `needed` minutes for their next road rests where they are.
 fn Rig.stop_short(edit self, edit turn: Turn, road: Road, needed: Int) {
   claim is_accounted_for(old self, self, old turn, turn)
+  claim fees(turn) == fees(old turn)
   claim @log.activity is :parked(_, _)
 
   driver = @log.hours_at(turn.now)
@@ -85,6 +87,7 @@ fn Rig.stop_short(edit self, edit turn: Turn, road: Road, needed: Int) {
 // in the yard, so that players who are away don't fill the lots.
 fn Rig.stand_down(edit self, edit turn: Turn) {
   claim is_accounted_for(old self, self, old turn, turn)
+  claim fees(turn) == fees(old turn)
 
   _ = @bed_down(edit turn, :nowhere_left)
 
@@ -101,6 +104,7 @@ fn Rig.stand_down(edit self, edit turn: Turn) {
 fn Rig.bed_down(edit self, edit turn: Turn, prospect: Prospect) -> Bool {
   proved require prospect is not :fallback(_) or not @log.is_out_of_time(turn.now)
   claim is_accounted_for(old self, self, old turn, turn)
+  claim fees(turn) == fees(old turn)
   claim result == (@log.activity is :parked(_, _))
 
   if @log.activity is :parked(_, _) or @try_lot(edit turn, prospect) { return true }

@@ -65,21 +65,51 @@ pub fn Rig.next_turn(self) -> (Minute, Int, Minute)? {
 
 // That order is the one in NOTES.md, for any two rigs.
 pub proof fn turns_go_by_arrival(one: Rig, other: Rig) {
-  claim (one.next_turn() is none) == (one.log.until is none)
+  claim (one.next_turn() is none) == (one.log.until is none and one.booked.is_empty())
+  claim if one.next_turn() is some((due, _, _)) { is_first_due(one, due) }
   claim if one.next_turn() is some(first) and other.next_turn() is some(second) {
-    (first < second) == is_ahead(one.log, other.log)
+    (first < second) == is_ahead(one, first.0, other, second.0)
   }
 }
 
-spec fn is_ahead(one: Logbook, other: Logbook) -> Bool {
-  (due, other_due) = (one.until else 0, other.until else 0)
+// Whether this is the first minute in which the rig's activity ends or it has missed a load.
+spec fn is_first_due(rig: Rig, due: Int) -> Bool {
+  (rig.log.until == due or is_overdue(rig, due))
+    and due <= (rig.log.until else due)
+    and not is_overdue(rig, due - 1)
+}
+
+spec fn is_ahead(one: Rig, due: Int, other: Rig, other_due: Int) -> Bool {
   if due != other_due { return due < other_due }
-  is_parked = one.activity is :parked(_, _)
-  if is_parked != (other.activity is :parked(_, _)) { is_parked } else { one.since < other.since }
+  drops = is_overdue(one, due)
+  if drops != is_overdue(other, due) { return drops }
+  is_parked = one.log.activity is :parked(_, _)
+  if not drops and is_parked != (other.log.activity is :parked(_, _)) { return is_parked }
+  one.log.since < other.log.since
 }
 
 // A rig whose activity ends in the minute that it misses a load takes a turn for each.
 pub fn Rig.take_turn(edit self, edit turn: Turn) {
+  claim records_add_up(old self, self, old turn, turn)
+
+  // Each load that has closed is dropped for one fee, and no other is dropped or charged.
+  claim not is_overdue(self, turn.now)
+  claim every id: LoadId {
+    settles(old self, self, old turn, turn, id, is_missed(old self, id, turn.now))
+  }
+
+  // A drop cuts short no road, dock work, tow or rest.
+  claim if is_overdue(old self, turn.now) {
+    is_accounted_for(old self, self, old turn, turn)
+      and (old @log.activity is :parked(_, _) | :waiting(_, _) or @log == old @log)
+  }
+
+  claim if is_overdue(old self, turn.now)
+      and (old @route).first() is some(:rest(rest))
+      and is_mid_rest(old @log, [rest.at], rest, turn.now) {
+    sleeps_on(old @log, @log, rest, turn.now)
+  }
+
   if @has_missed_load(turn.now) {
     @drop_missed_loads(edit turn)
     @reconsider(edit turn)
@@ -101,6 +131,8 @@ fn Rig.finish_activity(edit self, edit turn: Turn) {
     == loads_paid(old turn) + if old @log.activity is :unloading(_, _) { 1 } else { 0 }
   claim records_add_up(old self, self, old turn, turn)
 
+  claim keeps_its_bookings(old self, self, old turn, turn)
+
   // With a margin, that's the only way to be towed.
   claim if @margin is not none and @log.activity is :towed(_) { is_cut_short(old @log) }
 
@@ -116,6 +148,7 @@ fn Rig.finish_activity(edit self, edit turn: Turn) {
 
 pub fn Rig.set_route(edit self, edit turn: Turn, steps: [Step], margin: Margin?) {
   claim is_accounted_for(old self, self, old turn, turn)
+  claim keeps_its_bookings(old self, self, old turn, turn)
 
   // A driver who's asleep in a place that the first step names isn't woken to look for a bed.
   claim if succeeds
@@ -156,6 +189,7 @@ type Progress = busy | next_step
 fn Rig.carry_on(edit self, edit turn: Turn) {
   proved require @log.activity is not :towed(_)
   claim is_accounted_for(old self, self, old turn, turn)
+  claim keeps_its_bookings(old self, self, old turn, turn)
   claim if is_stuck_in_yard(old @log, turn.now) { @log.activity is :parked(_, :yard) }
   claim if (old @route).first() is some(:rest(rest))
       and is_mid_rest(old @log, [rest.at], rest, turn.now) {
@@ -164,6 +198,7 @@ fn Rig.carry_on(edit self, edit turn: Turn) {
 
   while @route.first() is some(step) {
     invariant is_accounted_for(old self, self, old turn, turn)
+    invariant @booked == old @booked and fees(turn) == fees(old turn)
     invariant @log.activity is not :towed(_)
     invariant if old @log.activity is :parked(_, _) { @log == old @log }
     invariant if is_spent(old @log, turn.now) { @log == old @log }
