@@ -88,9 +88,26 @@ spec fn is_ahead(one: Rig, due: Int, other: Rig, other_due: Int) -> Bool {
   one.log.since < other.log.since
 }
 
-// A rig whose activity ends in the minute that it misses a load takes a turn for each.
+// Drops the loads that have been missed. If there are none, it ends the present activity, whose
+// time has come, and begins the next. So a rig may take two turns in a minute.
 pub fn Rig.take_turn(edit self, edit turn: Turn) {
+  require @has_missed_load(turn.now) or @log.until == turn.now
+  spec is_drop = is_overdue(old self, old turn.now)
+
+  // A rig that's stopped on the road is towed, and then its driver rests.
+  claim if not is_drop and is_cut_short(old @log) { @log.activity is :towed(_) }
+  claim if not is_drop and old @log.activity is :towed(_) { @log.activity is :parked(_, :yard) }
+
+  // A load is paid for when its unloading ends, and at no other time.
+  claim loads_paid(turn)
+    == loads_paid(old turn)
+      + if not is_drop and old @log.activity is :unloading(_, _) { 1 } else { 0 }
   claim records_add_up(old self, self, old turn, turn)
+
+  // With a margin, that's the only way to be towed.
+  claim if @margin is not none and @log.activity is :towed(_) {
+    if is_drop { @log == old @log } else { is_cut_short(old @log) }
+  }
 
   // Each load that has closed is dropped for one fee, and no other is dropped or charged.
   claim not is_overdue(self, turn.now)
@@ -99,12 +116,8 @@ pub fn Rig.take_turn(edit self, edit turn: Turn) {
   }
 
   // A drop cuts short no road, dock work, tow or rest.
-  claim if is_overdue(old self, turn.now) {
-    is_accounted_for(old self, self, old turn, turn)
-      and (old @log.activity is :parked(_, _) | :waiting(_, _) or @log == old @log)
-  }
-
-  claim if is_overdue(old self, turn.now)
+  claim if is_drop and old @log.activity is not :parked(_, _) | :waiting(_, _) { @log == old @log }
+  claim if is_drop
       and (old @route).first() is some(:rest(rest))
       and is_mid_rest(old @log, [rest.at], rest, turn.now) {
     sleeps_on(old @log, @log, rest, turn.now)
@@ -112,29 +125,8 @@ pub fn Rig.take_turn(edit self, edit turn: Turn) {
 
   if @has_missed_load(turn.now) {
     @drop_missed_loads(edit turn)
-    @reconsider(edit turn)
-  } else {
-    @finish_activity(edit turn)
+    return @reconsider(edit turn)
   }
-}
-
-// Ends the present activity, whose time has come, and begins the next.
-fn Rig.finish_activity(edit self, edit turn: Turn) {
-  require @log.until == turn.now
-
-  // A rig that's stopped on the road is towed, and then its driver rests.
-  claim if is_cut_short(old @log) { @log.activity is :towed(_) }
-  claim if old @log.activity is :towed(_) { @log.activity is :parked(_, :yard) }
-
-  // A load is paid for when its unloading ends, and at no other time.
-  claim loads_paid(turn)
-    == loads_paid(old turn) + if old @log.activity is :unloading(_, _) { 1 } else { 0 }
-  claim records_add_up(old self, self, old turn, turn)
-
-  claim keeps_its_bookings(old self, self, old turn, turn)
-
-  // With a margin, that's the only way to be towed.
-  claim if @margin is not none and @log.activity is :towed(_) { is_cut_short(old @log) }
 
   match @log.activity {
     :driving(road, traffic) => if not @finish_road(edit turn, road, traffic) { return }
