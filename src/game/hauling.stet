@@ -52,6 +52,7 @@ fn Rig.drop_missed_loads(edit self, edit turn: Turn) {
   }
 }
 
+// allow(slow-guard): a rig has three bookings at most
 fn Rig.pick_up(edit self, edit turn: Turn, id: LoadId) -> Progress {
   require not @has_missed_load(turn.now)
   proved require @log.activity is not :towed(_)

@@ -90,6 +90,7 @@ spec fn is_ahead(one: Rig, due: Int, other: Rig, other_due: Int) -> Bool {
 
 // Drops the loads that have been missed. If there are none, it ends the present activity, whose
 // time has come, and begins the next. So a rig may take two turns in a minute.
+// allow(slow-guard): a rig has three bookings at most
 pub fn Rig.take_turn(edit self, edit turn: Turn) {
   require @has_missed_load(turn.now) or @log.until == turn.now
   spec is_drop = is_overdue(old self, old turn.now)
@@ -153,7 +154,7 @@ pub fn Rig.set_route(edit self, edit turn: Turn, steps: [Step], margin: Margin?)
   in_trailer = if @log.activity is :unloading(_, _) { none } else { @trailer?.id }
   route.validate(steps, @booked.map(load => load.id), in_trailer, turn.now)
 
-  // Looking at the same orders afresh could end a stop short early, by counting it as a rest.
+  // Looking at the same orders afresh could end a stop short early, by counting a rest as taken.
   is_unchanged = margin is not none and margin == @margin and steps == @route
   if is_unchanged and not @is_due_to_leave_mid_rest(turn.now) { return }
 
