@@ -718,6 +718,68 @@ test "nor do they hold it through an outage that begins as they leave" with scen
   })
 }
 
+// As many steps as a route may have. They take about 120 days, and fill ten logbook lines a day.
+fn longest_route() -> Text {
+  route_of(List.filled(50, `{"go":"port_ansel"},{"go":"cinder_bay"}`))
+}
+
+// Gives each of these players a rig, and drives them all for 110 days.
+fn drive_for_a_season(names: [Text]) {
+  for name in names {
+    player = sign_up(name)
+    _ = add_rig(player, "Roamer")
+    expect player.put("/rig/route", longest_route()).status() == 200
+  }
+
+  move_clock(day * 110)
+  wait(5s)
+}
+
+fn set_free_bytes(bytes: Int) {
+  scenarios.main_host().edit_disk(disk => { disk.free_bytes = bytes })
+}
+
+// Leaves the store only its reserve, which `set_disk_fault(:full)` wouldn't let it use. The
+// player's orders take up what's left of the journal's file.
+fn fill_the_disk(player: TestClient) {
+  set_free_bytes(0)
+  var status = 200
+  while status == 200 { status = player.put("/rig/route", longest_route()).status() }
+  expect status == 507
+}
+
+fn rows_of(id: Str) -> Int { stored_rows().count(row => row.key.contains(id)) }
+
+fn id_of(name: Str) -> Text {
+  anonymous().post("/login", "name={name}&password={name}+password", :form).text_at("id")
+}
+
+test "players can leave while the disk is full, and their rigs and records go once there's room"
+    with scenarios {
+  set_time_limit(120s)
+  days_behind = each(1, 0)
+  with_server(() => {
+    _ = add_rig(sign_up("bo"), "Dozer")
+    drive_for_a_season(["ann"] + List.filled_by(8, it => "p{it}"))
+    leavers = ["bo", "ann"].map(name => (name, id_of(name), log_in(name)))
+    expect stored_rows("entries").count(row => row.key.contains(leavers[1].1)) >= 1000
+
+    fill_the_disk(log_in("p0"))
+    stopped_at = game_time()
+    move_clock(day * days_behind)
+    wait(3s)
+    expect game_time() == stopped_at
+    for (name, _, player) in leavers {
+      expect leave(player, name).status() == 204
+      expect player.get("/rig").status() == 401
+    }
+
+    set_free_bytes(1 << 30)
+    wait(10s)
+    expect leavers.all(((_, id, _)) => rows_of(id) == 0) and stored_rows("rigs").size == 8
+  })
+}
+
 test "a start that fails because its port is taken doesn't change the game's pace" with scenarios {
   with_server(() => {
     start(["DATA=another_game"])
