@@ -780,6 +780,43 @@ test "players can leave while the disk is full, and their rigs and records go on
   })
 }
 
+// Their histories would take more than the store's whole reserve to delete.
+test "so can everyone, whatever they hold and however far behind the game is" with scenarios {
+  set_time_limit(5m)
+  behind = each(0s, 1m, day * 20)
+  with_server(() => {
+    names = List.filled_by(30, it => "p{it}") + ["ann"]
+    drive_for_a_season(names[..30])
+
+    // Ann goes last, with a space, three bookings and as many sessions as there can be.
+    ann = sign_up("ann")
+    _ = add_rig(ann, "Mule")
+    _ = ann.put("/rig/route", night_in_town)
+    move_clock(4h)
+    wait(3s)
+    expect ann.get("/rig").text_at("doing.remark") == "Parked in the lot at Marrow City."
+    for _ in 0..3 { _ = book_newest(ann) }
+    for _ in 0..20 { _ = log_in("ann") }
+
+    players = names.map(log_in)
+    fill_the_disk(players[0])
+    move_clock(behind)
+    for index, player in players {
+      wait(1s)
+      expect leave(player, names[index]).status() == 204
+    }
+
+    // What's left to do outlasts a crash, and a start on the full disk.
+    kill()
+    start([])
+    wait(5s)
+    set_free_bytes(1 << 30)
+    wait(10s)
+    expect Set.of(stored_rows().map(row => row.table).filter(it => not it.starts_with("kit_")))
+      == Set.of(["games", "lots"])
+  })
+}
+
 test "a start that fails because its port is taken doesn't change the game's pace" with scenarios {
   with_server(() => {
     start(["DATA=another_game"])
