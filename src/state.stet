@@ -37,6 +37,15 @@ pub RigIndexes is store.Indexes<Text, Rig> {
   }
 }
 
+// A deleted account, whose rig or history may still be here. See `world.clean_up`.
+pub data Leaver { next_step: Moment, found_room: Bool = false }
+
+pub data LeaverIndexes { next_step: store.Due }
+
+pub LeaverIndexes is store.Indexes<Text, Leaver> {
+  fn add_keys(edit self, _owner: Text, leaver: Leaver) { @next_step.add(leaver.next_step) }
+}
+
 // Each owner's rows, numbered from 0 in the order that they happened.
 pub type History<Row: Copy + Owned> = store.Table<(Text, Int), Row>
 
@@ -50,6 +59,7 @@ pub type State {
   pub entries: History<Entry> = store.Table(),
   pub payments: History<Payment> = store.Table(),
   pub nights: History<Night> = store.Table(),
+  pub leavers: store.Table<Text, Leaver, store.InMemory, LeaverIndexes> = store.Table(),
 }
 
 pub State is store.Tables
@@ -71,7 +81,7 @@ pub State is saved_state.Stored {
 
   fn rules(before: State, after: State, edit tx: Tx) {
     // A new table won't compile until it's listed here. Give it a rule, or write `name: _`.
-    State { games, rigs, lots, bookings, entries, payments, nights } = after
+    State { games, rigs, lots, bookings, entries, payments, nights, leavers: _ } = after
 
     goes_forward = games.all_old_rows(before.games, was => after.game().minute >= was.minute)
     tx.guard_rule("game time never goes back", goes_forward)

@@ -10,7 +10,7 @@ import ./game/lot { Lot }
 import ./game/luck { Luck }
 import ./game/rig { BookingRefusal, Rig, Turn }
 import ./game/route { Margin, Step }
-import ./state { Game, History, State, was_due }
+import ./state { Game, History, Leaver, State, was_due }
 
 // Other writers wait for a change, so long work is split into changes of about this many rows.
 const batch_size = 500
@@ -48,7 +48,7 @@ fn advance(edit state: State, now: Moment, most_turns: Int) -> Bool {
 
   // If the machine's clock is set back, the game waits for it.
   goal = max(game.minute, game.clock.minute_at(now))
-  for _ in 0..most_turns {
+  for taken in 0..=most_turns {
     invariant state.has_game()
       and only_turns_were_taken(old state, state)
       and state.game().minute <= goal
@@ -58,6 +58,8 @@ fn advance(edit state: State, now: Moment, most_turns: Int) -> Bool {
       state.set_game(Game { ..game, minute: goal })
       return true
     }
+
+    if taken == most_turns { break }
 
     // An older release may have left a load overdue, and its fee isn't backdated.
     (scheduled, _, _) = next.next_turn() else panic("a rig with a turn to take has a time for it")
@@ -147,13 +149,10 @@ fn lot_at(state: State, place: Place, minute: Minute) -> Lot {
   lot
 }
 
-// Deletes the rig of a player who has left, and a batch of their history. Returns whether there may
-// be more. The rig stays until the game has caught up, so that its space isn't freed in the past.
-pub fn remove_player(edit state: State, owner: Str, now: Moment) -> Bool {
-  // A new table won't compile until it's listed here.
-  State { games: _, rigs: _, lots: _, bookings: _, entries: _, payments: _, nights: _ } = state
-
-  if state.rigs.has(owner) and not advance(edit state, now, batch_size) { return true }
+// Deletes the rig of a player who has left, and returns whether it's gone. It stays if catching up
+// needs more than `most_turns`, so that its space isn't freed in the past.
+pub fn remove_rig(edit state: State, owner: Str, now: Moment, most_turns: Int) -> Bool {
+  if state.rigs.has(owner) and not advance(edit state, now, most_turns) { return false }
 
   if state.rigs.get(owner) is some(rig) {
     if rig.log.activity is :parked(place, :lot) {
@@ -166,8 +165,37 @@ pub fn remove_player(edit state: State, owner: Str, now: Moment) -> Bool {
     state.rigs.remove(owner)
   }
 
+  true
+}
+
+// Deletes their rig, and a batch of their history. Returns whether there may be more.
+pub fn remove_player(edit state: State, owner: Str, now: Moment) -> Bool {
+  // A new table won't compile until it's listed here.
+  State {
+    games: _,
+    rigs: _,
+    lots: _,
+    bookings: _,
+    entries: _,
+    payments: _,
+    nights: _,
+    leavers: _,
+  } = state
+
+  if not remove_rig(edit state, owner, now, batch_size) { return true }
+
   removed = state.entries.remove_range(:under(owner), batch_size).size
     + state.payments.remove_range(:under(owner), batch_size).size
     + state.nights.remove_range(:under(owner), batch_size).size
   removed > 0
+}
+
+// The background job's step for a player who has left. On a full disk, the store would take a batch
+// of deletions out of the reserve that other players need in order to leave. So each batch waits
+// for a step that deletes nothing, which is saved only if the disk has room.
+pub fn clean_up(edit state: State, owner: Str, now: Moment) {
+  Leaver { next_step, found_room } =
+    state.leavers.get(owner) else panic("a row that's due is there")
+  if found_room and not remove_player(edit state, owner, now) { return state.leavers.remove(owner) }
+  state.leavers.put(owner, Leaver { next_step: next_step + 1ms, found_room: not found_room })
 }

@@ -72,6 +72,18 @@ test "a player who leaves gives up their space and their records, and nobody els
   expect state.payments.all().keys() == [("b", 0)]
 }
 
+test "the request to leave plays no turn and deletes no history, so it's always a small change" {
+  var state = new_game(["a", "b"])
+  play_until(edit state, 600)
+  for owner in ["a", "b"] { order(edit state, owner, sleep_in_town) }
+  (due, _, _) = rig_of(state, "b").next_turn() else panic("it's on the road")
+  entries = state.entries.all().to_list()
+
+  now = each(600, due - 1, due, 1_000_000)
+  expect remove_rig(edit state, "a", real_time(now), most_turns: 0) == (now < due)
+  expect state.rigs.has("a") == (now >= due) and state.entries.all().to_list() == entries
+}
+
 test "catching up in batches gives the same game, even if one ends partway through a minute" {
   var whole = new_game(owners)
   for owner in owners { order(edit whole, owner, sleep_in_town + [:go(:cinder_bay)]) }

@@ -1,9 +1,10 @@
 // Signing up, logging in and leaving.
 import server/account
 import server/http { Anyone, NoLimit, Request, Response, SignedIn }
+import server/jobs
 import server/members
 import server/verbs { Verbs }
-import ../state { database }
+import ../state { Leaver, database }
 import ../world
 
 pub fn add_routes(edit router: http.Router<Text>) {
@@ -16,11 +17,18 @@ pub fn add_routes(edit router: http.Router<Text>) {
     group.write("DELETE /me", leave)
   })
 
+  members.on_removed(edit router, database, (state, tx, id) => {
+    state.leavers.put(id, Leaver { next_step: tx.now })
+  })
+
   database.background(edit router, operator => {
-    members.clean_up_removed(
-      operator,
+    jobs.when_due(
       database,
-      (state, tx, _) => world.remove_player(edit state, tx.user_id, tx.now),
+      s => s.leavers.times(it => it.next_step),
+      (state, tx, id) => {
+        tx.act_for(operator, id)
+        world.clean_up(edit state, tx.user_id, tx.now)
+      },
     )
   })
 }
@@ -47,9 +55,9 @@ fn leave(caller: SignedIn<Text>, request: Request) -> Response {
     tx.allow_when_full()
     members.remove_account(edit tx, tx.user_id, members.as_self(), database)
 
-    // The rig goes in the same change, or it would play on through an outage that began now. The
-    // background task does whatever is left.
-    _ = world.remove_player(edit state, tx.user_id, tx.now)
+    // The rig goes in the same change if it can, or it would play on through an outage that began
+    // now. A full server takes only a small change, so turns and history are left to the job.
+    _ = world.remove_rig(edit state, tx.user_id, tx.now, most_turns: 0)
     http.empty(204)
   })
 }
