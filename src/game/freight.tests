@@ -1,3 +1,8 @@
+import ./forecast { Forecast }
+import ./lot { Lot }
+import ./rig { Rig, Turn }
+import ./route { Rest, Step }
+
 test "a load joins two towns, with time to drive between them" (luck: Luck, id: u32) {
   Load { pickup, delivery, pay, .. } = generate(luck, id)
   miles = atlas.miles_between(pickup.place, delivery.place)
@@ -25,4 +30,66 @@ test pay_when_late {
   60        => 900
   61        => 800
   9_000_000 => 300
+}
+
+// The first rush load between two towns whose pickup opens at this hour, and lasts so many.
+fn rush_load(from: Place, to: Place, opening_hour: Int, hours_open: Int) -> Load {
+  var id = 1000
+  loop {
+    load = generate(Luck { seed: 1 }, id)
+    Window { place, opens, closes } = load.pickup
+    if rush_cargo.has(load.cargo)
+        and (place, load.delivery.place) == (from, to)
+        and (opens % day, closes - opens) == (opening_hour * hour, hours_open * hour) {
+      return load
+    }
+
+    id += 1
+  }
+}
+
+// When its delivery opens and closes, in hours from the start of the day that its pickup opens.
+fn delivery_hours(from: Place, to: Place, opening_hour: Int, hours_open: Int) -> (Int, Int) {
+  Load { pickup, delivery, .. } = rush_load(from, to, opening_hour, hours_open)
+  midnight = pickup.opens - opening_hour * hour
+  ((delivery.opens - midnight) / hour, (delivery.closes - midnight) / hour)
+}
+
+test delivery_hours {
+  :port_ansel, :cinder_bay, 22, 5 => (24 + 9, 24 + 22)
+  :cinder_bay, :port_ansel, 22, 5 => (24 + 9, 24 + 22)
+  :cinder_bay, :port_ansel, 8, 9  => (19, 24 + 9)
+  :marrow_city, :cinder_bay, 8, 4 => (13, 20)
+}
+
+// A rig that has booked the load, and has rested for days in the yard where it's picked up.
+fn fresh_rig_for(load: Load) -> Rig {
+  var turn = Turn { now: load.pickup.opens - 7 * day, luck: none, lot: Lot(1) }
+  var fresh = Rig("Mule", turn.now)
+  fresh.set_route(edit turn, [:go(load.pickup.place)], none)
+  while fresh.next_turn() is some((minute, _, _)) {
+    turn.now = minute
+    fresh.take_turn(edit turn)
+  }
+
+  fresh.book(load)
+  fresh
+}
+
+test "a fresh driver gets strawberries to Cinder Bay on time, unless they were booked on old terms" {
+  offered = Load { ..rush_load(:port_ansel, :cinder_bay, 22, 5), pay: 2510 }
+  tuesday = offered.pickup.opens + 2 * hour
+  older = Load { ..offered, delivery: Window { ..offered.delivery, closes: tuesday + 19 * hour } }
+  (load, earned) = each((offered, 2510), (older, 2008))
+
+  steps: List<Step> = [:pick_up(load.id), :rest(Rest { at: :big_als }), :deliver(load.id)]
+  trip = Forecast(fresh_rig_for(load), steps, load.pickup.opens)
+  expect trip.entries.any(((entry, _)) => {
+    entry.activity == :parked(:big_als, :lot)
+      and (entry.from, entry.to) == (tuesday + 6 * hour + 56, tuesday + 16 * hour + 56)
+  })
+
+  expect trip.payments.any(it => {
+    it.reason == :delivery(load, tuesday + 20 * hour + 34) and it.amount == earned
+  })
 }
