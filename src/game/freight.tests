@@ -93,3 +93,58 @@ test "a fresh driver gets strawberries to Cinder Bay on time, unless they were b
     it.reason == :delivery(load, tuesday + 20 * hour + 34) and it.amount == earned
   })
 }
+
+// Tries the shortest way, with or without a sleep at some place on it. The driver may put off the
+// pickup, since a few loads can be driven in one shift only by missing a rush hour.
+fn can_be_on_time(load: Load) -> Bool {
+  var sleeps: List<List<Step>> = [[]], place = load.pickup.place
+  while place != load.delivery.place {
+    place = atlas.next_road(place, load.delivery.place).to
+    sleeps.push([:rest(Rest { at: place })])
+  }
+
+  fresh = fresh_rig_for(load)
+  for start in load.pickup.opens..=load.pickup.closes by hour {
+    wait = Step.rest(Rest { at: load.pickup.place, until: clock.stamp(start) })
+    for sleep in sleeps {
+      steps = [wait, :pick_up(load.id)] + sleep + [:deliver(load.id)]
+      reasons = Forecast(fresh, steps, load.pickup.opens).payments.map(it => it.reason)
+      if reasons.any(it => it is :delivery(_, arrived) and arrived <= load.delivery.closes)
+          and not reasons.any(it => it is :recovery(_)) {
+        return true
+      }
+    }
+  }
+
+  false
+}
+
+test "a fresh driver can deliver any load on time, with no recovery" (luck: Luck, now: u32) {
+  expect open_loads(luck, now).filter(load => not can_be_on_time(load)) == []
+}
+
+// The usual delays depend only on the time of day, so this has every case at its worst.
+test "even the tightest one between each two towns, at each hour" {
+  var tightest = Map<(Place, Place, Int), Load>()
+  for id in 1000..300_000 {
+    load = generate(Luck { seed: 1 }, id)
+    edit held = tightest.get_or_insert(
+      (load.pickup.place, load.delivery.place, load.pickup.opens % day),
+      load,
+    )
+    if load.minutes_allowed() < held.minutes_allowed() { held = load }
+  }
+
+  expect tightest.size == towns.size * (towns.size - 1) * 24
+  for _, load in tightest {
+    expect rush_cargo.has(load.cargo) and load.pickup.closes - load.pickup.opens == 4 * hour
+  }
+
+  hopeless = tightest.values().filter(load => not can_be_on_time(load))
+  expect Set.of(hopeless.map(load => (load.pickup.place, load.delivery.place))).keys() == []
+}
+
+// Of two loads with the same time for the whole trip, the one with the shorter pickup is tighter.
+fn Load.minutes_allowed(self) -> (Int, Int) {
+  (@delivery.closes - @pickup.opens, @pickup.closes - @pickup.opens)
+}
