@@ -20,6 +20,7 @@ None.
 14. Once a load's pickup has closed, the game doesn't go on with it still among my bookings.
 15. Each booking that I cancel or miss costs me exactly one fee, and one that I pick up costs none.
 16. I can delete my account even when the server's memory or disk is full.
+17. For every load on the board, a fresh driver who's there when its pickup opens has a route whose forecast is on time, with no recovery.
 
 ## Other rules
 
@@ -52,6 +53,8 @@ Routes and loads
 - A parked or waiting rig acts on new orders at once. Any other first finishes its road, its dock work or its tow.
 - A route is refused if its loads are in an impossible order, but not for being late or short of hours. It has at most 100 steps, and a rest lasts at most a year.
 - A load is posted every 15 minutes, however many play, and stays on the board until it's booked or its pickup closes. Reaching a dock in the minute that it closes is on time.
+- Between Port Ansel and Cinder Bay, a delivery closes no sooner than 24 hours after its pickup opens. A few other rush loads are on time only if the driver puts off the pickup to miss a rush hour.
+- A booked load keeps the terms that it was booked on, even if a new release would offer others.
 - A booked load whose loading hasn't begun is dropped in the first minute after its pickup closes, with both of its steps, and its fee is dated that minute. Loads that are dropped together are charged in the order that they were booked.
 - A drop never cuts short a road, dock work, a tow or a `rest` step. A driver who's parked only to get time for that pickup, as after a stop short, turns to the next step at once, as they would if it were canceled.
 - A forecast has each fee that falls by the minute that the rig stands idle in a yard, even for a load that its route leaves out.

@@ -42,10 +42,14 @@ fn generate(luck: Luck, id: LoadId) -> Load {
 
   trip = (miles + miles / 4 + 2 * hour).round_up(hour)
   (delay, slack) = if is_rush { (0, 0) } else { (dice.between(0, 12), dice.between(10, 16)) }
+
+  // No shift is long enough for this trip, so even a rush load has to allow for a sleep.
+  needs_a_day = (from, to) is (:port_ansel, :cinder_bay) | (:cinder_bay, :port_ansel)
+  usual_close = pickup.closes + trip + slack * hour
   delivery = Window {
     place: to,
     opens: opens + miles.round_up(hour) + delay * hour,
-    closes: pickup.closes + trip + slack * hour,
+    closes: if needs_a_day { max(usual_close, opens + day) } else { usual_close },
   }
 
   rate = 200 + miles * dice.between(220, 320) / 100
