@@ -489,6 +489,35 @@ test "the fourth rig into a lot of three comes back to its logbook, its bills an
   })
 }
 
+fn on_first_day(time_of_day: Str) -> Moment {
+  time.parse("2027-03-01T{time_of_day}:00Z") else panic("it's a time")
+}
+
+test "the newest account loses a tie for the last space, though the clock was set back for it"
+    with scenarios {
+  restarts = each(false, true)
+  with_server(() => {
+    skip_to(on_first_day("10:00"))
+    var players = List.filled_by(7, it => sign_up("p{it + 1}"))
+    if restarts { kill() }
+    move_clock(-1m)
+    if restarts { start([]) }
+    players.push(sign_up("p8"))
+    for player in reverse players { _ = add_rig(player, "Mule") }
+
+    skip_to(on_first_day("10:10"))
+    for player in reverse players {
+      _ = player.put("/rig/route", route_of([`{"rest":{"at":"twin_silos"}}`]))
+    }
+
+    skip_to(on_first_day("11:44"))
+    expect players.map(player => player.get("/rig").int_at("balance"))
+      == [-90, -90, -90, -90, -90, -90, -90, -340]
+    expect players[7].get("/rig").text_at("doing.remark")
+      == "Parked on the ramp outside Twin Silos."
+  })
+}
+
 test "adding a step to a route doesn't wake a driver who's asleep at its fallback" with scenarios {
   with_server(() => {
     players = ["ann", "bo", "cy", "di"].map(sign_up)
