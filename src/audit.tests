@@ -144,7 +144,7 @@ fn stays(season: Season, career: Career, berth: Berth) -> List<Entry> {
 }
 
 // A rig's try for a space. Within a minute, `rank` is its place in line.
-data Arrival { minute: Minute, rank: (Bool, Minute, Text), got_space: Bool }
+data Arrival { minute: Minute, rank: (Bool, Minute, Int), got_space: Bool }
 
 fn Arrival.new(season: Season, career: Career, minute: Minute, got_space: Bool) -> Arrival {
   was_sent_from_dock = season.interruptions.any(it => {
@@ -152,7 +152,7 @@ fn Arrival.new(season: Season, career: Career, minute: Minute, got_space: Bool) 
   })
 
   last = career.entries.last_where(it => it.from < minute) else panic("it came from somewhere")
-  Arrival { minute, rank: (was_sent_from_dock, last.from, career.owner), got_space }
+  Arrival { minute, rank: (was_sent_from_dock, last.from, career.joined_after), got_space }
 }
 
 // How often a lot turned a rig away, and how often the time that two rigs set out decided which.

@@ -518,6 +518,36 @@ test "the newest account loses a tie for the last space, though the clock was se
   })
 }
 
+type Seconds = Int where -1800 <= it <= 1800
+
+// What happens just before a player joins, and where they come in naming rigs and sending routes.
+data Newcomer { clock_moves: Seconds, restarts: Bool, another_leaves: Bool, place_in_line: u8 }
+
+test "a tie goes to whoever joined first, whatever else has happened" (newcomers: [Newcomer; 5])
+    with scenarios {
+  with_server(() => {
+    guests = List.filled_by(5, it => sign_up("guest{it}"))
+    var players = List<TestClient>()
+    for index, newcomer in newcomers {
+      if newcomer.another_leaves { expect leave(guests[index], "guest{index}").status() == 204 }
+      if newcomer.restarts { kill() }
+      move_clock(1s * newcomer.clock_moves)
+      if newcomer.restarts { start([]) }
+      players.push(sign_up("p{index}"))
+    }
+
+    skip_to(on_first_day("12:00"))
+    line = List.filled_by(5, it => it).sorted_by(it => newcomers[it].place_in_line)
+    for index in line { _ = add_rig(players[index], "Mule") }
+    for index in line {
+      _ = players[index].put("/rig/route", route_of([`{"go":"marrow_city"}`]))
+    }
+
+    skip_to(on_first_day("15:59"))
+    expect players.map(player => player.get("/rig/nights").int_at("nights.size")) == [0, 0, 0, 1, 1]
+  })
+}
+
 test "adding a step to a route doesn't wake a driver who's asleep at its fallback" with scenarios {
   with_server(() => {
     players = ["ann", "bo", "cy", "di"].map(sign_up)

@@ -28,6 +28,7 @@ pub table Style | players: Int | days: Int | gap: Int {
 pub data Career {
   owner: Text,
   joined: Minute,
+  joined_after: Int,                 // how many players had joined before
   margins: List<(Minute, Margin?)>,  // when each route was sent, and with what margin
   rig: Rig,
   entries: List<Entry>,
@@ -62,6 +63,7 @@ fn Season.close_career(edit self, owner: Str, end: Minute) {
   @careers.push(Career {
     owner,
     joined: @joined.get(owner) else panic("they joined"),
+    joined_after: @joined.keys().find(owner) else panic("they joined"),
     margins: @margins.get(owner) else [],
     entries: @state.entries.all().under(owner).values() + [rig.log.open_entry(end)],
     payments: @state.payments.all().under(owner).values(),
