@@ -21,13 +21,14 @@ None.
 15. Each booking that I cancel or miss costs me exactly one fee, and one that I pick up costs none.
 16. I can delete my account even when the server's memory or disk is full.
 17. For every load on the board, a fresh driver who's there when its pickup opens has a route whose forecast is on time, with no recovery.
+18. An exact tie for a space goes to whoever joined first, whatever the machine's clock has done.
 
 ## Other rules
 
 Parking
 - If the preferred lot and every fallback that's tried are full, the driver sleeps on the ramp of the last one, and pays a ticket that costs less than a recovery.
 - There's no waiting list. A truck that finds a lot full moves on or beds down on the ramp, and a space that comes free later goes to the next truck to arrive.
-- Within one minute, missed loads are dropped first, then trucks whose rest is over leave, then passing trucks arrive, and then rigs. Among rigs, the one that began its last road or dock work first is ahead, and an exact tie always goes to the older account.
+- Within one minute, missed loads are dropped first, then trucks whose rest is over leave, then passing trucks arrive, and then rigs. Among rigs, the one that began its last road or dock work first is ahead, and an exact tie goes to the account that joined first, whenever its rig was named. Accounts that an older release saved keep the order of their ids, ahead of all that join later.
 - The game makes up passing trucks, so that even a game with three players has full lots. They get spaces by the same rule as rigs, arrive from 16:00 to 01:00, and stay ten hours.
 - At the end of its route, a driver tries the lot where they are, or else takes its ramp and the ticket. Once they've rested ten hours, the rig waits in that place's yard, which is free and takes no space. A new rig starts in the yard too.
 - A longer rest holds its space or ramp for 34 hours at most, and goes on in the yard.

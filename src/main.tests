@@ -872,7 +872,8 @@ test "so can everyone, whatever they hold and however far behind the game is" wi
     set_free_bytes(1 << 30)
     wait(10s)
     tables = stored_rows().map(row => row.table).filter(it => not it.starts_with("kit_"))
-    expect Set.of(tables.filter(it => it != "bookings")) == Set.of(["games", "lots"])
+    expect Set.of(tables.filter(it => it != "bookings"))
+      == Set.of(["games", "lots", "last_join_number"])
 
     // A load that was missed while the rig played on stays off the board.
     expect stored_rows("bookings").size == if behind > day { 3 } else { 0 }

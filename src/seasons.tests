@@ -55,7 +55,8 @@ fn Season.now(self) -> Minute { @state.game().minute }
 
 fn Season.join(edit self, owner: Str) {
   @joined[owner] = @now()
-  @state.rigs.insert(owner, Rig(owner, @now()))
+  @state.add_account(owner)
+  @state.rigs.insert(owner, Rig(owner, @now(), @state.join_number(owner)))
 }
 
 fn Season.close_career(edit self, owner: Str, end: Minute) {

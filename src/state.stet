@@ -22,7 +22,7 @@ pub GameIndexes is store.Indexes<Int, Game> {
 }
 
 pub data RigIndexes {
-  next_turn: store.Index<(Minute, Int, Minute)>,
+  next_turn: store.Index<(Minute, Int, Minute, Int)>,
   space: store.Index<Text>,
   load: store.Index<LoadId>,
   balance: store.Index<Dollars>,
@@ -60,6 +60,9 @@ pub type State {
   pub payments: History<Payment> = store.Table(),
   pub nights: History<Night> = store.Table(),
   pub leavers: store.Table<Text, Leaver, store.InMemory, LeaverIndexes> = store.Table(),
+  // Accounts are numbered from 1 as they join, since their ids follow the machine's clock.
+  pub join_numbers: store.Table<Text, Int> = store.Table(),
+  pub last_join_number: Int = 0,
 }
 
 pub State is store.Tables
@@ -76,12 +79,32 @@ pub fn State.game(self) -> Game {
 
 pub fn State.set_game(edit self, game: Game) { @games.put(game_key, game) }
 
+pub fn State.add_account(edit self, id: Str) {
+  @last_join_number += 1
+  @join_numbers.insert(id, @last_join_number)
+}
+
+// Accounts from before they were numbered all have 0. An index leaves those in the order of their
+// ids.
+pub fn State.join_number(self, id: Str) -> Int { @join_numbers.get(id) else 0 }
+
 pub State is saved_state.Stored {
   keeps_members = true
 
   fn rules(before: State, after: State, edit tx: Tx) {
     // A new table won't compile until it's listed here. Give it a rule, or write `name: _`.
-    State { games, rigs, lots, bookings, entries, payments, nights, leavers: _ } = after
+    State {
+      games,
+      rigs,
+      lots,
+      bookings,
+      entries,
+      payments,
+      nights,
+      leavers: _,
+      join_numbers,
+      last_join_number,
+    } = after
 
     goes_forward = games.all_old_rows(before.games, was => after.game().minute >= was.minute)
     tx.guard_rule("game time never goes back", goes_forward)
@@ -123,6 +146,21 @@ pub State is saved_state.Stored {
     })
 
     tx.guard_rule("each rig in a lot has a space of its own", spaces_add_up)
+
+    joins_last = last_join_number >= before.last_join_number
+      and join_numbers.all_changes(before.join_numbers, (_, old_row, new_row) => {
+        number = new_row else return true
+        old_row is none and before.last_join_number < number <= last_join_number
+      })
+
+    tx.guard_rule("a new account is numbered after all the others, and only once", joins_last)
+
+    ranks_as_owner = rigs.all_changes(before.rigs, (owner, _, new_rig) => {
+      rig = new_rig else return true
+      rig.join_number == after.join_number(owner)
+    })
+
+    tx.guard_rule("a rig has its owner's number, to settle ties", ranks_as_owner)
 
     booked_once = rigs.all_changes(before.rigs, (_, old_rig, new_rig) => {
       rig = new_rig else return true
@@ -169,7 +207,7 @@ fn all_orders(before: State, after: State, is_allowed: fn(Text) -> Bool) -> Bool
 }
 
 pub fn was_due(rig: Rig?, minute: Minute) -> Bool {
-  rig is some(was) and was.next_turn() is some((due, _, _)) and due <= minute
+  rig is some(was) and was.next_turn() is some((due, _, _, _)) and due <= minute
 }
 
 fn was_given_back(before: State, after: State, user: Str, id: LoadId) -> Bool {

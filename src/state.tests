@@ -60,6 +60,25 @@ test "anyone's change may play the turns that have come, but no order goes ahead
   expect broken == "no order goes ahead of a turn that has come"
 }
 
+test "nobody joins ahead of an older account, or has a rig that ranks ahead of its own" {
+  var before = new_game([])
+  before.add_account("ann")
+  expect rule_broken_from(before, "bo", 0, state => state.add_account("bo")) is none
+
+  rule = "a new account is numbered after all the others, and only once"
+  expect rule_broken_from(before, "bo", 0, state => state.join_numbers.put("bo", 1)) == rule
+  expect rule_broken_from(before, "bo", 0, state => { state.last_join_number = 0 }) == rule
+  expect rule_broken_from(before, "ann", 0, state => {
+    state.last_join_number = 2
+    state.join_numbers.put("ann", 2)
+  }) == rule
+
+  number = each(0, 1)
+  broken =
+    rule_broken_from(before, "ann", 0, state => state.rigs.insert("ann", Rig("Mule", 0, number)))
+  expect broken == if number == 1 { none } else { "a rig has its owner's number, to settle ties" }
+}
+
 test "a lot can't serve a later arrival first, or lose count of its rigs" {
   var lot = Lot(7)
   _ = lot.admit(:rig)
@@ -80,7 +99,7 @@ test "the game can't go on past a turn, or with a missed load still booked" {
     order(edit before, "ann", [:go(:twin_silos)])
   }
 
-  expect rig_of(before, "ann").next_turn() is some((90, _, _))
+  expect rig_of(before, "ann").next_turn() is some((90, _, _, _))
   minute = each(90, 91)
   broken =
     rule_broken_from(before, "", minute, state => state.set_game(Game { ..state.game(), minute }))

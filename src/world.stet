@@ -62,7 +62,8 @@ fn advance(edit state: State, now: Moment, most_turns: Int) -> Bool {
     if taken == most_turns { break }
 
     // An older release may have left a load overdue, and its fee isn't backdated.
-    (scheduled, _, _) = next.next_turn() else panic("a rig with a turn to take has a time for it")
+    (scheduled, _, _, _) =
+      next.next_turn() else panic("a rig with a turn to take has a time for it")
     minute = if next.has_missed_load(state.game().minute) { state.game().minute } else { scheduled }
     if not (state.game().minute <= minute <= goal) { panic("turns come in order") }
     state.set_game(Game { ..game, minute })
@@ -180,10 +181,13 @@ pub fn remove_player(edit state: State, owner: Str, now: Moment) -> Bool {
     payments: _,
     nights: _,
     leavers: _,
+    join_numbers: _,
+    last_join_number: _,
   } = state
 
   if not remove_rig(edit state, owner, now, batch_size) { return true }
 
+  state.join_numbers.remove(owner)
   removed = state.entries.remove_range(:under(owner), batch_size).size
     + state.payments.remove_range(:under(owner), batch_size).size
     + state.nights.remove_range(:under(owner), batch_size).size

@@ -34,6 +34,21 @@ test "rigs that arrive in the same minute don't share the last space" {
   expect berths(state) == [:lot, :lot, :lot, :ramp, :ramp]
 }
 
+test "an older game's accounts keep their order in a tie, ahead of any that joins later" {
+  var state = new_game(["b", "c", "e"])
+  state.add_account("a")
+
+  // "d" is as old as the others, but names its rig last.
+  for owner in ["a", "d"] {
+    state.rigs.insert(owner, Rig(owner, 0, state.join_number(owner)))
+  }
+
+  play_until(edit state, 600)
+  for owner in owners { order(edit state, owner, sleep_in_town) }
+  play_until(edit state, 900)
+  expect berths(state) == [:ramp, :lot, :lot, :lot, :ramp]
+}
+
 test "a space that's left in the minute of an arrival goes to it, but not one left a minute later" {
   var state = new_game(owners[..4])
   play_until(edit state, 540)
@@ -76,7 +91,7 @@ test "the request to leave plays no turn and deletes no history, so it's always 
   var state = new_game(["a", "b"])
   play_until(edit state, 600)
   for owner in ["a", "b"] { order(edit state, owner, sleep_in_town) }
-  (due, _, _) = rig_of(state, "b").next_turn() else panic("it's on the road")
+  (due, _, _, _) = rig_of(state, "b").next_turn() else panic("it's on the road")
   entries = state.entries.all().to_list()
 
   now = each(600, due - 1, due, 1_000_000)

@@ -3,6 +3,7 @@ import server/account
 import server/http { Anyone, NoLimit, Request, Response, SignedIn }
 import server/jobs
 import server/members
+import server/saved_state { Draft }
 import server/verbs { Verbs }
 import ../state { Leaver, database }
 import ../world
@@ -36,7 +37,11 @@ pub fn add_routes(edit router: http.Router<Text>) {
 // server/members limits these two itself. Give any other route that lets anyone write a rate limit
 // (`stet doc http.Limit`).
 fn join(_: Anyone<NoLimit>, request: Request) -> Response {
-  members.sign_up_by_name(request, database)
+  login = members.login_in(request, "name")
+  members.sign_up_and_log_in(request, login, database, (Draft { state, .. }, member) => {
+    state.add_account(member.id)
+    member.to_member().to_response()
+  })
 }
 
 fn log_in(_: Anyone<NoLimit>, request: Request) -> Response {

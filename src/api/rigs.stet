@@ -64,7 +64,7 @@ fn create(caller: SignedIn<Text>, request: Request, new: NewRig) -> Response {
 
     world.catch_up(edit state, tx.now)
     now = state.game().minute
-    own = Rig(new.name, now)
+    own = Rig(new.name, now, state.join_number(tx.user_id))
     state.rigs.insert(tx.user_id, own)
     Created(RigView(own, now)).respond()
   })

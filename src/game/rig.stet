@@ -16,6 +16,7 @@ import ./route { Margin, Rest, Step }
 
 pub type Rig {
   pub readonly name: Text,
+  pub readonly join_number: Int = 0,  // its owner's, from `State.join_number`
   pub readonly log: Logbook,
   pub readonly route: List<Step> = [],  // The first step is the one in progress.
   pub readonly margin: Margin? = none,
@@ -47,26 +48,28 @@ pub data Turn {
   nights: List<Night> = [],
 }
 
-pub fn Rig.new(name: Str, now: Minute) -> Rig { Rig { name, log: Logbook(atlas.home, now) } }
+pub fn Rig.new(name: Str, now: Minute, join_number: Int = 0) -> Rig {
+  Rig { name, join_number, log: Logbook(atlas.home, now) }
+}
 
 // Where the rig is, or where it's headed if it's moving.
 pub fn Rig.place(self) -> Place { @log.activity.place() }
 
 // Rigs take their turns in this order. Within a minute, missed loads are dropped and then parked
 // rigs go, so a space that's left then is free for that minute's arrivals. Among those, whoever set
-// out first is ahead.
-pub fn Rig.next_turn(self) -> (Minute, Int, Minute)? {
+// out first is ahead, and then whoever joined first.
+pub fn Rig.next_turn(self) -> (Minute, Int, Minute, Int)? {
   if @next_drop() is some(minute) and minute <= (@log.until else minute) {
-    return (minute, 0, @log.since)
+    return (minute, 0, @log.since, @join_number)
   }
 
-  (try @log.until, if @log.activity is :parked(_, _) { 1 } else { 2 }, @log.since)
+  (try @log.until, if @log.activity is :parked(_, _) { 1 } else { 2 }, @log.since, @join_number)
 }
 
 // That order is the one in NOTES.md, for any two rigs.
 pub proof fn turns_go_by_arrival(one: Rig, other: Rig) {
   claim (one.next_turn() is none) == (one.log.until is none and one.booked.is_empty())
-  claim if one.next_turn() is some((due, _, _)) { is_first_due(one, due) }
+  claim if one.next_turn() is some((due, _, _, _)) { is_first_due(one, due) }
   claim if one.next_turn() is some(first) and other.next_turn() is some(second) {
     (first < second) == is_ahead(one, first.0, other, second.0)
   }
@@ -85,7 +88,8 @@ spec fn is_ahead(one: Rig, due: Int, other: Rig, other_due: Int) -> Bool {
   if drops != is_overdue(other, due) { return drops }
   is_parked = one.log.activity is :parked(_, _)
   if not drops and is_parked != (other.log.activity is :parked(_, _)) { return is_parked }
-  one.log.since < other.log.since
+  if one.log.since != other.log.since { return one.log.since < other.log.since }
+  one.join_number < other.join_number
 }
 
 // Drops the loads that have been missed. If there are none, it ends the present activity, whose

@@ -19,7 +19,7 @@ fn Trip.move_to(edit self, now: Minute) {
 }
 
 fn Trip.run_until(edit self, end: Minute) {
-  while @rig.next_turn() is some((now, _, _)) and now <= end {
+  while @rig.next_turn() is some((now, _, _, _)) and now <= end {
     @move_to(now)
     @rig.take_turn(edit @turn)
   }
