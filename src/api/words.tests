@@ -4,8 +4,8 @@ test "a night's story names each full lot, and how it ended" {
     FullLot { place: :big_als, arrived: 1340, last_space_went: 1340 },
   ]
   expect night(Night { full_lots, parked: 1445, place: :twin_silos, berth: :lot })
-    == "You reached Marrow City at 21:40, and its last space had gone 12 min earlier. "
-      + "You reached Big Al's at 22:20, and watched the truck ahead take the last space. "
+    == "You tried the lot at Marrow City at 21:40, and its last space had gone 12 min earlier. "
+      + "You tried the lot at Big Al's at 22:20, and watched the truck ahead take the last space. "
       + "At 00:05 you found a space at Twin Silos."
 }
 

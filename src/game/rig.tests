@@ -525,6 +525,26 @@ test "one who has to drive from the dock to their rest with no time left is reco
   expect trip.rig.log.activity == :parked(:marrow_city, :yard)
 }
 
+test "a rig that has worked a town's dock tries the lot when it leaves, and the account says so" {
+  var trip = Trip { rig: Rig("Mule", monday(14, 10)) }
+  trip.move_to(monday(14, 10))
+  trip.book_from_town(monday(20), tuesday(0))
+  trip.order([:pick_up(7), :rest(Rest { at: :marrow_city })])
+  trip.run_until(monday(21, 14))
+  expect trip.turn.entries.last()
+    == Entry { from: monday(16, 24), to: monday(20), activity: :waiting(:marrow_city, 7) }
+
+  trip.turn.lot.pass_time(monday(19, 5))
+  _ = trip.turn.lot.admit(:passing(tuesday(5, 5)))
+  trip.turn.now = monday(21, 15)
+  trip.rig.take_turn(edit trip.turn)
+  [night] = trip.turn.nights else panic("there was one night")
+  expect night.full_lots.map(it => it.arrived) == [monday(21, 15)]
+  expect words.night(night)
+    == "You tried the lot at Marrow City at 21:15, and its last space had gone 2 h 10 min earlier. "
+      + "With nowhere left to try, you slept on the ramp and got a ticket."
+}
+
 // A rig that has been parked at Twin Silos since 14:51, with time left, and it's now 21:52.
 fn asleep_at_silos(berth: Berth) -> Trip {
   var trip = nearing(:twin_silos, Used { today: 200, shift: 200, week: 200 }, monday(14, 51))
