@@ -1,5 +1,6 @@
 // Checks the records of whole games as an inspector would. The checks are written from NOTES.md's
 // rules, and use none of the code that counts hours, spaces or money.
+import ./api/words
 import ./game/atlas { Place, Road }
 import ./game/clock { Minute }
 import ./game/crowd
@@ -36,6 +37,7 @@ fn audit_logbook(career: Career) -> Int {
       max(0, min(min(660 - today, 3600 - this_week), 840 - (minute - (shift_began else minute))))
     for night in career.nights.filter(it => it.parked == minute) {
       audit_night(career, night, left)
+      audit_story(career, night)
     }
 
     audit_margin(career, index, left)
@@ -98,6 +100,21 @@ fn audit_night(career: Career, night: Night, left: Int) {
     expect night.berth is not :yard and night.no_time_to_go_on == (night.berth is :ramp)
   } else if margins.is_empty() or left == 0 or night.berth is not :ramp {
     expect night.no_time_to_go_on == (left == 0 and night.berth is :ramp)
+  }
+}
+
+// What a story says of each full lot is borne out by the logbook. The rig was in that place, and it
+// "reached" it only if it came off the road in that minute.
+fn audit_story(career: Career, night: Night) {
+  story = words.night(night)
+  for full in night.full_lots {
+    last =
+      career.entries.last_where(it => it.from < full.arrived) else panic("it came from somewhere")
+    expect last.to == full.arrived and last.activity.place() == full.place
+
+    told = "{full.place.title} at {(last.to / 60 % 24).zero_pad(2)}:{(last.to % 60).zero_pad(2)}"
+    expect story.contains(told)
+    if story.contains("reached {told}") { expect last.activity is :driving(_, _) }
   }
 }
 
