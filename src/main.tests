@@ -515,9 +515,11 @@ test "the newest account loses a tie for the last space, though the clock was se
       == [-90, -90, -90, -90, -90, -90, -90, -340]
     expect players[7].get("/rig").text_at("doing.remark")
       == "Parked on the ramp outside Twin Silos."
-    expect players[7].get("/rig/nights").text_at("nights.0.story").starts_with(
-      "You tried the lot at Twin Silos at 11:44, and watched the truck ahead take the last space."
-    )
+    expect players[7].get("/rig/nights")
+      .text_at("nights.0.story")
+      .starts_with(
+        "You tried the lot at Twin Silos at 11:44, and watched the truck ahead take the last space."
+      )
   })
 }
 

@@ -64,11 +64,11 @@ fn short_stop(stop: ShortStop) -> Text {
 }
 
 fn full_lot(full: FullLot) -> Text {
-  arrival = "You reached {full.place.title} at {time_of_day(full.arrived)}"
+  attempt = "You tried the lot at {full.place.title} at {time_of_day(full.arrived)}"
   missed_by = full.arrived - full.last_space_went
   if missed_by == 0 {
-    return "{arrival}, and watched the truck ahead take the last space."
+    return "{attempt}, and watched the truck ahead take the last space."
   }
 
-  "{arrival}, and its last space had gone {duration(missed_by)} earlier."
+  "{attempt}, and its last space had gone {duration(missed_by)} earlier."
 }
