@@ -56,6 +56,25 @@ test "a player runs one rig, which survives a crash" with scenarios {
   })
 }
 
+test "a name that could wipe a screen, or that shows nothing, makes no rig" with scenarios {
+  with_server(() => {
+    ann = sign_up("ann")
+    for name in ["a\nb\u{1b}[2J", "\u{0}", "a\u{9b}2J", "a\u{202e}b", "\u{200b}", " \u{3164} "] {
+      expect add_rig(ann, name).status() == 400 and ann.get("/rig").status() == 404
+    }
+  })
+}
+
+test "a name with accents or emoji is shown as it was sent" with scenarios {
+  name = each("Zoë's 🚚", "👩\u{200d}🔧", "❤\u{fe0f}")
+  with_server(() => {
+    ann = sign_up("ann")
+    expect add_rig(ann, name).status() == 201
+    expect ann.get("/standings").text_at("rigs.0.name") == name
+    expect ann.get("/rig").text_at("name") == name
+  })
+}
+
 // If they leave at 00:25, these steps reach Marrow City at one, when its lot is always full.
 fn late_arrival(leaves: Moment) -> Text {
   `{"go":"twin_silos"},{"rest":{"at":"twin_silos","until":"LEAVES"}},{"rest":{"at":"marrow_city"}}`.replace(
