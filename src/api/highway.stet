@@ -9,6 +9,7 @@ import ../game/delays
 import ../game/freight { Dollars }
 import ../state { State, database }
 import ../world
+import ./names { ShownName }
 
 pub fn add_routes(edit router: http.Router<Text>) {
   router.read("GET /map", show_map)
@@ -55,7 +56,7 @@ pub fn lots_view(state: State) -> LotsView {
 }
 
 // This is all that a player is shown of another's rig.
-pub data Standing { name: Text, balance: Dollars, deliveries: Int }
+pub data Standing { name: ShownName, balance: Dollars, deliveries: Int }
 pub data StandingsView is Json { rigs: List<Standing> }
 
 const standings_size = 100

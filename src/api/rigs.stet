@@ -14,6 +14,7 @@ import ../game/rig { Rig }
 import ../game/route { BadStep, Margin, Step }
 import ../state { State, database }
 import ../world
+import ./names { ShownName }
 import ./views { EntryView, LoadView, MinutesLeft, PaymentView }
 
 pub fn add_routes(edit router: http.Router<Text>) {
@@ -25,7 +26,7 @@ pub fn add_routes(edit router: http.Router<Text>) {
 
 pub data RigView {
   now: Timestamp,
-  name: Text,
+  name: ShownName,
   balance: Dollars,
   doing: EntryView,
   minutes_left: MinutesLeft,
