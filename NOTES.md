@@ -69,5 +69,5 @@ The server
 - A start that fails, as when its port is taken, doesn't change the game's pace.
 - If the machine's clock is set back, the game waits for it, and a new pace begins only once it's back. That holds for a fast clock that's put right too, however long the wait. A game that has run at a faster pace stays ahead of UTC, less up to a minute for each change of pace.
 - One person may have several accounts, each with a rig. Deleting an account wipes its debts.
-- Signed-in players see each other's rig names, balances and numbers of deliveries. A name has up to 80 characters, and needn't be unique.
+- Signed-in players see each other's rig names, balances and numbers of deliveries. A name needn't be unique.
 - Deleting an account deletes its rig and records, frees its space, and puts the loads that it still had booked back on the board, with no fee. It's never refused for `catching_up`: the rig plays on until the game has caught up, and goes then. On a full disk, its records wait until there's room.

@@ -69,7 +69,7 @@ pub fn standings_view(state: State) -> StandingsView {
   leaders = state.rigs.all_by(it => it.balance).reversed().limit(standings_size).values()
   StandingsView {
     rigs: leaders.map(rig => Standing {
-      name: rig.name,
+      name: names.shown(rig.name),
       balance: rig.balance,
       deliveries: rig.deliveries,
     }),

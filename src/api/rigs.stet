@@ -3,7 +3,6 @@ import error
 import format
 import json { Json }
 import time { Timestamp }
-import unicode
 import server/http { Created, Reply, Request, Response, SignedIn }
 import server/verbs { Verbs }
 import ../access
@@ -14,7 +13,7 @@ import ../game/rig { Rig }
 import ../game/route { BadStep, Margin, Step }
 import ../state { State, database }
 import ../world
-import ./names { ShownName }
+import ./names { RigName, ShownName }
 import ./views { EntryView, LoadView, MinutesLeft, PaymentView }
 
 pub fn add_routes(edit router: http.Router<Text>) {
@@ -41,7 +40,7 @@ RigView is Json { writes_null = true }
 fn RigView.new(own: Rig, now: Minute) -> RigView {
   RigView {
     now: stamp(now),
-    name: own.name,
+    name: names.shown(own.name),
     balance: own.balance,
     doing: EntryView(own.log.open_entry(now)),
     minutes_left: MinutesLeft(own.log.hours_at(now)),
@@ -51,9 +50,6 @@ fn RigView.new(own: Rig, now: Minute) -> RigView {
     margin: own.margin,
   }
 }
-
-type RigName = Text
-  where it.char_count() <= 80 and not unicode.trim(it).is_empty(), "must have 1 to 80 characters"
 
 data NewRig is Json { name: RigName }
 
