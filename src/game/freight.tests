@@ -104,8 +104,9 @@ fn can_be_on_time(load: Load) -> Bool {
   }
 
   fresh = fresh_rig_for(load)
-  for start in load.pickup.opens..=load.pickup.closes by hour {
-    wait = Step.rest(Rest { at: load.pickup.place, until: clock.stamp(start) })
+  rested = fresh.log.hours_at(load.pickup.opens).rested / hour
+  for delay in 0..=4 {
+    wait = Step.rest(Rest { at: load.pickup.place, hours: rested + delay })
     for sleep in sleeps {
       steps = [wait, :pick_up(load.id)] + sleep + [:deliver(load.id)]
       reasons = Forecast(fresh, steps, load.pickup.opens).payments.map(it => it.reason)
@@ -147,4 +148,8 @@ test "even the tightest one between each two towns, at each hour" {
 // Of two loads with the same time for the whole trip, the one with the shorter pickup is tighter.
 fn Load.minutes_allowed(self) -> (Int, Int) {
   (@delivery.closes - @pickup.opens, @pickup.closes - @pickup.opens)
+}
+
+test "and one that has to wait for its pickup, in a year too late for a rest's `until`" {
+  expect can_be_on_time(generate(Luck { seed: 27266 }, 286_331_149))
 }
