@@ -1,4 +1,4 @@
-// Helpers for tests that play a game on a plain State, which starts at minute 0.
+// Helpers for tests that need no server. A game is played on a plain State, from minute 0.
 import ./game/atlas { Place }
 import ./game/clock { Minute }
 import ./game/freight { Load, LoadId, Window }
@@ -27,6 +27,10 @@ pub fn order(edit state: State, owner: Str, steps: [Step], margin: Margin? = non
 
 pub fn rig_of(state: State, owner: Str) -> Rig { state.rigs.get(owner) else panic("no such rig") }
 
+pub fn lumber(id: LoadId, pickup: Window, delivery: Window) -> Load {
+  Load { id, cargo: "lumber", pickup, delivery, pay: 1000 }
+}
+
 // Books a made-up load. If it has closed already, the game is one that an older release saved.
 pub fn hold(
   edit state: State,
@@ -37,7 +41,7 @@ pub fn hold(
 ) {
   var rig = rig_of(state, owner)
   pickup = Window { place, opens: closes - 240, closes }
-  rig.book(Load { id, cargo: "lumber", pickup, delivery: pickup, pay: 1000 })
+  rig.book(lumber(id, pickup, delivery: pickup))
   state.rigs.put(owner, rig)
   state.bookings.insert(id, state.game().minute)
 }

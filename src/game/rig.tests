@@ -1,4 +1,5 @@
 import ../api/words
+import ../fixtures { lumber }
 import ./clock { day, hour }
 import ./forecast { Forecast }
 
@@ -8,6 +9,13 @@ data Trip {
   rig: Rig = Rig("Mule", 0),
   full: List<Place> = [],
   turn: Turn = Turn { now: 0, luck: none, lot: Lot(1) },
+}
+
+// A new rig, in the yard at Juniper Junction.
+fn fresh_at(now: Minute) -> Trip {
+  var trip = Trip { rig: Rig("Mule", now) }
+  trip.move_to(now)
+  trip
 }
 
 fn Trip.move_to(edit self, now: Minute) {
@@ -47,6 +55,13 @@ fn Trip.stays(self) -> List<(Place, Berth, Int)> {
     (place, berth, entry.to - entry.from)
   })
 }
+
+fn Trip.only_night(self) -> Night {
+  [night] = @turn.nights else panic("there was one night")
+  night
+}
+
+fn Forecast.lines(self) -> List<Entry> { @entries.map(((entry, _)) => entry) }
 
 test "at the end of its route a rig sleeps in the lot, and then frees the space" {
   var trip = Trip {}
@@ -94,7 +109,7 @@ test "a rig sleeps at its preferred lot if it can, and there's no story to tell"
 test "it tries the fallbacks in order, and keeps an account of the night" {
   var trip = Trip { full: [:marrow_city, :big_als] }
   trip.follow([bedtime])
-  [night] = trip.turn.nights else panic("there was one night")
+  night = trip.only_night()
   expect night.full_lots.map(it => (it.place, it.arrived)) == [(:marrow_city, 125), (:big_als, 165)]
   expect (night.place, night.berth, night.parked) == (:twin_silos, :lot, 240)
   expect trip.payments() == [(:fuel(240), -240)]
@@ -141,12 +156,10 @@ test "a parked driver whose shift has run out sleeps on, and isn't towed" {
   expect trip.stays() == [(:cinder_bay, :lot, 600), (:heron_marsh, :lot, 600)]
 }
 
-// The rig has booked load 7, from Marrow City, which is 125 minutes away, to Cinder Bay.
+// A fresh rig that has booked load 7. Its pickup is 125 minutes away.
 fn trip_with_load(opens: Minute = 0, closes: Minute = 5000, due: Minute = 5000) -> Trip {
   var trip = Trip {}
-  pickup = Window { place: :marrow_city, opens, closes }
-  delivery = Window { place: :cinder_bay, opens: 0, closes: due }
-  trip.rig.book(Load { id: 7, cargo: "lumber", pickup, delivery, pay: 1000 })
+  trip.book_from_town(opens, closes, due: due)
   trip
 }
 
@@ -217,6 +230,8 @@ fn road_to(place: Place, minutes: Int) -> Activity {
 // How many minutes of each limit a driver has used.
 data Used { today: Int = 9 * hour, shift: Int = 12 * hour, week: Int = 9 * hour }
 
+const short_day = Used { today: 5 * hour, shift: 5 * hour, week: 5 * hour }
+
 // A rig on its last road, which will have used that much when it arrives.
 fn nearing(place: Place, used: Used, arrival: Minute = monday(20)) -> Trip {
   var log = Logbook(:juniper, 0), earlier = used.week - used.today
@@ -234,27 +249,39 @@ fn nearing(place: Place, used: Used, arrival: Minute = monday(20)) -> Trip {
   trip
 }
 
-// That rig once it has parked, with nothing yet in its records.
+// Finishes that road, and parks in this kind of berth.
+fn Trip.pull_in(edit self, berth: Berth) {
+  @full = if berth is :ramp { [@rig.place()] } else { [] }
+  @run_until(@rig.log.until else panic("it's on the road"))
+  if berth is :yard { @rig.park(edit @turn, :yard) }
+}
+
+// A rig that parked at Marrow City on Monday at 20:00, with nothing in its records but any ticket.
 fn parked_in_town(berth: Berth = :lot, used: Used = Used {}) -> Trip {
   var trip = nearing(:marrow_city, used)
-  if berth is :ramp { trip.full = [:marrow_city] }
-  trip.run_until(monday(20))
-  if berth is :yard { trip.rig.park(edit trip.turn, :yard) }
+  trip.pull_in(berth)
   trip.turn.entries.clear()
   trip.turn.payments.retain(it => it.reason is not :fuel(_))
   trip
 }
 
-fn Trip.book_from_town(edit self, opens: Minute, closes: Minute) {
+// Books a load from Marrow City to Cinder Bay. Unless it's `due` sooner, there's a week to spare.
+fn Trip.book_from_town(
+  edit self,
+  opens: Minute,
+  closes: Minute,
+  id: LoadId = 7,
+  due: Minute? = none,
+) {
   pickup = Window { place: :marrow_city, opens, closes }
-  delivery = Window { place: :cinder_bay, opens, closes: closes + 7 * day }
-  @rig.book(Load { id: 7, cargo: "lumber", pickup, delivery, pay: 1000 })
+  delivery = Window { place: :cinder_bay, opens, closes: due else (closes + 7 * day) }
+  @rig.book(lumber(id, pickup, delivery))
 }
 
+// Puts load 7 in the trailer, to be delivered at Marrow City.
 fn Trip.carry_to_town(edit self, opens: Minute, closes: Minute) {
   pickup = Window { place: :cinder_bay, opens: 0, closes: 0 }
-  delivery = Window { place: :marrow_city, opens, closes }
-  @rig.trailer = Load { id: 7, cargo: "lumber", pickup, delivery, pay: 1000 }
+  @rig.trailer = lumber(7, pickup, Window { place: :marrow_city, opens, closes })
 }
 
 // The rig stayed where it had parked until `leaves`, in one line, and then worked the dock.
@@ -332,7 +359,7 @@ test "a delivery waits for the driver's rest, and pays less if that makes it lat
 }
 
 test "a driver who has used up the week keeps their space for all 34 hours" {
-  var trip = parked_in_town(used: Used { week: 60 * hour })
+  var trip = parked_in_town(used: Limit.week.leaving(0))
   trip.carry_to_town(monday(23), wednesday(8))
   trip.follow([:deliver(7)])
   trip.expect_stay(:lot, wednesday(6), unloading)
@@ -340,7 +367,7 @@ test "a driver who has used up the week keeps their space for all 34 hours" {
 }
 
 test "a driver who drives into town with no time left still works the dock" {
-  var trip = nearing(:marrow_city, Used { today: 11 * hour, week: 11 * hour })
+  var trip = nearing(:marrow_city, Limit.day.leaving(0))
   trip.carry_to_town(monday(12), monday(23))
   trip.follow([:deliver(7)])
   expect trip.turn.entries[1] == Entry { from: monday(20), to: monday(21, 15), activity: unloading }
@@ -348,7 +375,7 @@ test "a driver who drives into town with no time left still works the dock" {
 }
 
 test "the forecast shows a driver with a minute left sleeping ten hours before a later pickup" {
-  var trip = parked_in_town(used: Used { shift: 839 })
+  var trip = parked_in_town(used: Limit.shift.leaving(1))
   trip.book_from_town(tuesday(5, 21), tuesday(12))
   expected = Forecast(trip.rig, haul, monday(20))
   expect expected.entries[..2].map(((entry, left)) => (entry.to, left.driving_left()))
@@ -359,7 +386,7 @@ test "the forecast shows a driver with a minute left sleeping ten hours before a
 test "with no time left, a step to where the rig is parked waits only in the yard" {
   berth = each(Berth.all)
   step = each(Step.go(:marrow_city), Step.rest(Rest { at: :marrow_city, hours: 1 }))
-  var trip = parked_in_town(berth, Used { shift: 14 * hour })
+  var trip = parked_in_town(berth, Limit.shift.leaving(0))
   trip.order([step])
   trip.run_until(monday(21))
   expect trip.rig.route.is_empty() == (berth is not :yard)
@@ -383,11 +410,15 @@ data Layover {
 type Spare = Int where 0 <= it <= 100
 type Delay = Int where 0 <= it <= 2100
 
-fn Limit.leaving(self, spare: Spare) -> Used {
+// A driver who has `spare` minutes left of this limit, and has used at least `others` of the rest.
+fn Limit.leaving(self, spare: Int, others: Used = Used {}) -> Used {
   match self {
-    :day => Used { today: 660 - spare, week: 660 - spare }
-    :shift => Used { shift: 840 - spare }
-    :week => Used { week: 3600 - spare }
+    :day => {
+      today = 660 - spare
+      Used { today, shift: max(others.shift, today), week: max(others.week, today) }
+    }
+    :shift => Used { ..others, shift: 840 - spare }
+    :week => Used { ..others, week: 3600 - spare }
   }
 }
 
@@ -437,7 +468,7 @@ fn Layover.check(self) {
   }
 
   // The forecast can't know that the lot is full, which matters again only after the dock.
-  expect expected.entries.map(((entry, _)) => entry).filter(it => it.from <= leaves)
+  expect expected.lines().filter(it => it.from <= leaves)
     == trip.turn.entries[written_before..].filter(it => it.from <= leaves)
   expect expected.payments
     == trip.turn.payments[paid_before..].filter(it => it.reason is not :ticket)
@@ -482,7 +513,7 @@ fn Trip.expect_night_on_ramp(edit self, from: Minute, to: Minute) {
 test "a driver with no time left at a full lot takes its ramp, though a fallback remains" {
   var trip = rest_after_loading(monday(22, 15), city_or_silos)
   trip.expect_night_on_ramp(monday(22, 15), tuesday(8, 15))
-  [night] = trip.turn.nights else panic("there was one night")
+  night = trip.only_night()
   expect night.full_lots.map(it => it.place) == [:marrow_city] and night.berth == :ramp
   expect words.night(night)
     .ends_with(" With no time to go on, you slept on the ramp and got a ticket.")
@@ -500,12 +531,12 @@ test "they stay until the rest's set time" {
 }
 
 test "a driver who reaches a full fallback in their last minute takes the whole rest on its ramp" {
-  var trip = nearing(:twin_silos, Used { today: 660 - 35, week: 660 - 35 })
+  var trip = nearing(:twin_silos, Limit.day.leaving(35))
   trip.full = [:marrow_city, :twin_silos]
   rest = Rest { at: :twin_silos, fallbacks: [:marrow_city, :big_als], hours: 12 }
   trip.order([:rest(rest), :go(:juniper)])
   trip.expect_night_on_ramp(monday(20, 35), tuesday(8, 35))
-  [night] = trip.turn.nights else panic("there was one night")
+  night = trip.only_night()
   expect night.full_lots.map(it => it.place) == [:twin_silos, :marrow_city] and night.berth == :ramp
   expect words.night(night).contains("no time to go on")
 }
@@ -526,8 +557,7 @@ test "one who has to drive from the dock to their rest with no time left is reco
 }
 
 test "a rig that has worked a town's dock tries the lot when it leaves, and the account says so" {
-  var trip = Trip { rig: Rig("Mule", monday(14, 10)) }
-  trip.move_to(monday(14, 10))
+  var trip = fresh_at(monday(14, 10))
   trip.book_from_town(monday(20), tuesday(0))
   trip.order([:pick_up(7), :rest(Rest { at: :marrow_city })])
   trip.run_until(monday(21, 14))
@@ -538,7 +568,7 @@ test "a rig that has worked a town's dock tries the lot when it leaves, and the 
   _ = trip.turn.lot.admit(:passing(tuesday(5, 5)))
   trip.turn.now = monday(21, 15)
   trip.rig.take_turn(edit trip.turn)
-  [night] = trip.turn.nights else panic("there was one night")
+  night = trip.only_night()
   expect night.full_lots.map(it => it.arrived) == [monday(21, 15)]
   expect words.night(night)
     == "You tried the lot at Marrow City at 21:15, and its last space had gone 2 h 10 min earlier. "
@@ -548,9 +578,7 @@ test "a rig that has worked a town's dock tries the lot when it leaves, and the 
 // A rig that has been parked at Twin Silos since 14:51, with time left, and it's now 21:52.
 fn asleep_at_silos(berth: Berth) -> Trip {
   var trip = nearing(:twin_silos, Used { today: 200, shift: 200, week: 200 }, monday(14, 51))
-  if berth is :ramp { trip.full = [:twin_silos] }
-  trip.run_until(monday(14, 51))
-  if berth is :yard { trip.rig.park(edit trip.turn, :yard) }
+  trip.pull_in(berth)
   trip.run_until(monday(21, 52))
   trip.turn.entries.clear()
   trip
@@ -573,7 +601,7 @@ test "a driver who's asleep at a fallback of a new route's first rest takes that
     Entry { from: tuesday(0, 51), to: tuesday(2, 21), activity: :driving(road, 0) },
   ]
   expect trip.money() == if berth is :ramp { [(monday(14, 51), -250)] } else { [] }
-  expect expected.entries[..2].map(((entry, _)) => entry) == trip.turn.entries
+  expect expected.lines()[..2] == trip.turn.entries
   expect expected.payments.map(it => it.reason) == [:fuel(90)]
 }
 
@@ -641,8 +669,7 @@ test "wherever a first rest lists the driver's own lot, it's as if the list bega
 const there_and_back: List<Step> = [:go(:port_ansel), :go(:marrow_city)]
 
 test "with a margin of 0, a driver sleeps at the junction before a road that they can't finish" {
-  var trip = Trip { rig: Rig("Mule", monday(0)) }
-  trip.move_to(monday(0))
+  var trip = fresh_at(monday(0))
   expected = Forecast(trip.rig, there_and_back, monday(0), margin: 0)
   trip.follow(there_and_back, margin: 0)
 
@@ -650,10 +677,10 @@ test "with a margin of 0, a driver sleeps at the junction before a road that the
   expect trip.turn.entries.has(stay) and trip.turn.entries.last()?.from == monday(21, 56)
   expect trip.stays() == [(:juniper, :lot, 600), (:marrow_city, :lot, 600)]
   expect trip.money().is_empty() and trip.rig.balance == -705
-  expect expected.entries.map(((entry, _)) => entry) == trip.turn.entries
+  expect expected.lines() == trip.turn.entries
   expect expected.payments == trip.turn.payments
 
-  [night] = trip.turn.nights else panic("there was one night")
+  night = trip.only_night()
   expect (night.place, night.berth) == (:juniper, :lot) and night.full_lots.is_empty()
   expect words.night(night)
     == "You stopped short with 1 h 13 min left to drive, too little to risk the road to Twin Silos. "
@@ -662,7 +689,7 @@ test "with a margin of 0, a driver sleeps at the junction before a road that the
 
 // A rig on its last road, which will have so many minutes of the day left when it arrives.
 fn nearing_with(left: Int, place: Place, arrival: Minute) -> Trip {
-  nearing(place, Used { today: 660 - left, shift: 660 - left, week: 660 - left }, arrival)
+  nearing(place, Limit.day.leaving(left, short_day), arrival)
 }
 
 // A game in which a wreck adds an hour to the first road from one place to another.
@@ -709,7 +736,7 @@ fn haul_after_late_loading(margin: Margin?) -> Trip {
 test "a margin turns a recovery at a dock into a night on the ramp" {
   var careful = haul_after_late_loading(margin: 0), careless = haul_after_late_loading(margin: none)
   careful.expect_night_on_ramp(monday(22, 15), tuesday(8, 15))
-  [night] = careful.turn.nights else panic("there was one night")
+  night = careful.only_night()
   expect night.full_lots.map(it => it.place) == [:marrow_city] and night.berth == :ramp
   expect night.short_stop == ShortStop { minutes_left: 0, toward: :big_als }
   expect words.night(night).contains("no time to go on")
@@ -803,7 +830,7 @@ test "a stop short's one account has the full lots that were tried before it" {
   trip.run_until(monday(20, 10))
   trip.follow([:go(:coldwater)], margin: 60)
 
-  [night] = trip.turn.nights else panic("there was one night")
+  night = trip.only_night()
   expect night.full_lots.map(it => it.place) == [:marrow_city, :twin_silos]
   expect night.short_stop == ShortStop { minutes_left: 165, toward: :coldwater }
   expect night.berth == :ramp and night.no_time_to_go_on
@@ -825,7 +852,7 @@ test "a driver with a margin skips a fallback that's out of reach" {
   )
   var trip = turned_away(left, [:juniper, :big_als])
   trip.run_until(tuesday(0))
-  [night] = trip.turn.nights else panic("there was one night")
+  night = trip.only_night()
   expect (night.place, night.berth, night.parked) == (place, :lot, parked)
   expect night.full_lots.size == 1 and night.short_stop is none and trip.money().is_empty()
 }
@@ -833,7 +860,7 @@ test "a driver with a margin skips a fallback that's out of reach" {
 test "if all are skipped, they take the whole rest on the ramp" {
   var trip = turned_away(89, [:juniper, :big_als])
   trip.expect_night_on_ramp(monday(21), tuesday(9))
-  [night] = trip.turn.nights else panic("there was one night")
+  night = trip.only_night()
   expect night.full_lots.size == 1 and night.short_stop is none
   expect words.night(night).contains("no time to go on")
 }
@@ -843,7 +870,7 @@ test "a second full lot's account blames the time only if a fallback was skipped
   fallbacks: List<Place> = if skips_last { [:big_als, :juniper] } else { [:juniper, :big_als] }
   var trip = turned_away(175, fallbacks, full: [:big_als])
   trip.run_until(tuesday(0))
-  [night] = trip.turn.nights else panic("there was one night")
+  night = trip.only_night()
   expect (night.place, night.berth, night.no_time_to_go_on) == (:big_als, :ramp, skips_last)
 }
 
@@ -851,7 +878,7 @@ test "a wreck on the way to a fallback can make a driver stop short of it" {
   var trip = turned_away(176, [:juniper])
   trip.turn.luck = luck_with_wreck(:marrow_city, :twin_silos, monday(21))
   trip.run_until(tuesday(0))
-  [night] = trip.turn.nights else panic("there was one night")
+  night = trip.only_night()
   expect night.full_lots.map(it => it.place) == [:marrow_city] and night.place == :twin_silos
   expect night.short_stop == ShortStop { minutes_left: 81, toward: :juniper }
   expect trip.rig.log.until == tuesday(10, 35)
@@ -907,19 +934,12 @@ data Onward { limit: Limit, spare: Reserve, margin: Margin, parked: (Berth, Dela
 type Reserve = Int where 0 <= it <= 300
 
 fn Onward.check(self) {
-  used = match @limit {
-    :day => Used { today: 660 - @spare, shift: 660 - @spare, week: 660 - @spare }
-    :shift => Used { today: 300, shift: 840 - @spare, week: 300 }
-    :week => Used { today: 300, shift: 300, week: 3600 - @spare }
-  }
-
+  used = @limit.leaving(@spare, short_day)
   var trip = nearing(:juniper, used), rested = 0
   if @is_full { trip.full = [:juniper] }
   if @parked is some((berth, minutes)) {
-    trip.full = if berth is :ramp { [:juniper] } else { [] }
     trip.order([:rest(Rest { at: :juniper, hours: 48 })])
-    trip.run_until(monday(20))
-    if berth is :yard { trip.rig.park(edit trip.turn, :yard) }
+    trip.pull_in(berth)
     trip.run_until(monday(20, minutes))
     rested = minutes
   }
@@ -960,16 +980,13 @@ test "that holds at the edge of each limit, whether they're arriving or parked" 
 // A fresh rig in the yard at Juniper Junction, which has booked loads 7, 8 and so on from Marrow
 // City. Their pickups close at these times.
 fn holding(closings: [Minute], now: Minute = monday(0)) -> Trip {
-  var trip = Trip { rig: Rig("Mule", now) }
-  trip.move_to(now)
+  var trip = fresh_at(now)
   for index, closes in closings { trip.book_closing(7 + index, closes) }
   trip
 }
 
 fn Trip.book_closing(edit self, id: LoadId, closes: Minute) {
-  pickup = Window { place: :marrow_city, opens: closes - 4 * hour, closes }
-  delivery = Window { place: :cinder_bay, opens: closes, closes: closes + 7 * day }
-  @rig.book(Load { id, cargo: "lumber", pickup, delivery, pay: 1000 })
+  @book_from_town(closes - 4 * hour, closes, id)
 }
 
 // When each fee was charged, and for which load.
@@ -1023,7 +1040,7 @@ test "a load that's dropped on the road takes its steps with it, as the forecast
     == [(:twin_silos, monday(1, 30)), (:marrow_city, monday(2, 5)), (:big_als, monday(2, 45))]
   expect trip.turn.payments.map(it => (it.at, it.amount))
     == [(monday(1, 1), -150), (monday(2, 45), -165)]
-  expect expected.entries.map(((entry, _)) => entry) == trip.turn.entries
+  expect expected.lines() == trip.turn.entries
   expect expected.payments == trip.turn.payments
 }
 
@@ -1050,7 +1067,7 @@ test "one who stopped short of a dropped pickup sets out at once, if they have t
   (next, leaves) = each((Place.twin_silos, monday(21, 1)), (Place.red_mesa, tuesday(6)))
   var trip = nearing_with(100, :juniper, monday(20))
   pickup = Window { place: :port_ansel, opens: monday(17), closes: monday(21) }
-  trip.rig.book(Load { id: 7, cargo: "lumber", pickup, delivery: pickup, pay: 1000 })
+  trip.rig.book(lumber(7, pickup, delivery: pickup))
   trip.follow(haul + [:go(next)], margin: 0)
   expect trip.stays() == [(:juniper, :lot, leaves - monday(20)), (next, :lot, 600)]
   expect trip.money() == [(monday(21, 1), -150)]
