@@ -318,11 +318,15 @@ test "every logbook, lot and payment passes an audit" (seed: u32) {
   audit(play_season(:long_haul, seed))
 }
 
-test "so do they when everyone races for one lot" (seed: u32) { audit(play_season(:rush, seed)) }
+test "a game in which everyone races for one lot passes the audit" (seed: u32) {
+  audit(play_season(:rush, seed))
+}
 
-test "and when they give their routes margins" (seed: u32) { audit(play_season(:careful, seed)) }
+test "a game whose routes have margins passes the audit" (seed: u32) {
+  audit(play_season(:careful, seed))
+}
 
-test "and when they leave loads off their routes" (seed: u32) {
+test "a game whose players leave loads off their routes passes the audit" (seed: u32) {
   audit(play_season(:forgetful, seed))
 }
 

@@ -254,7 +254,7 @@ test "a game that's restarted at a slower pace waits no longer than the clock wa
   })
 }
 
-test "one that's restarted at a faster pace doesn't leap ahead when a slow clock is put right"
+test "a game that's restarted at a faster pace doesn't leap ahead when a slow clock is put right"
     with scenarios {
   with_server(() => {
     kill()
@@ -700,7 +700,8 @@ test "an order takes effect now, even if the game's own tick hasn't come yet" wi
   })
 }
 
-test "so does a cancellation that's in time" with scenarios {
+test "a cancellation's fee is dated now, even if the game's own tick hasn't come yet"
+    with scenarios {
   with_server(() => {
     players = Players()
     wait(3s)
@@ -789,7 +790,8 @@ test "a player who leaves doesn't free their space in the game's past" with scen
   })
 }
 
-test "nor do they hold it through an outage that begins as they leave" with scenarios {
+test "a player doesn't hold their space through an outage that begins as they leave"
+    with scenarios {
   with_server(() => {
     (ann, di) = fill_the_city()
     expect leave(ann, "ann").status() == 204
@@ -864,7 +866,8 @@ test "players can leave while the disk is full, and their rigs and records go on
 }
 
 // Their histories would take more than the store's whole reserve to delete.
-test "so can everyone, whatever they hold and however far behind the game is" with scenarios {
+test "every player can leave a full disk, whatever they hold and however far behind the game is"
+    with scenarios {
   set_time_limit(5m)
   behind = each(0s, 1m, day * 20)
   with_server(() => {

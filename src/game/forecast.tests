@@ -9,7 +9,7 @@ test "a forecast shows the recovery that a rest would avoid" {
   expect recoveries([:rest(Rest { at: :port_ansel }), :go(:marrow_city)]) == 0
 }
 
-test "it gives the time that's left after each line" {
+test "a forecast gives the time that's left after each line" {
   entries = Forecast(Rig("Mule", 0), [:go(:marrow_city)], 0).entries
   expect entries.map(((_, left)) => left.driving_left()) == [570, 535, 660]
 }

@@ -125,7 +125,7 @@ test "a fresh driver can deliver any load on time, with no recovery" (luck: Luck
 }
 
 // The usual delays depend only on the time of day, so this has every case at its worst.
-test "even the tightest one between each two towns, at each hour" {
+test "the tightest load between each two towns, at each hour, can be delivered on time" {
   var tightest = Map<(Place, Place, Int), Load>()
   for id in 1000..300_000 {
     load = generate(Luck { seed: 1 }, id)
@@ -150,6 +150,6 @@ fn Load.minutes_allowed(self) -> (Int, Int) {
   (@delivery.closes - @pickup.opens, @pickup.closes - @pickup.opens)
 }
 
-test "and one that has to wait for its pickup, in a year too late for a rest's `until`" {
+test "a load whose pickup has to be put off can be on time, in a year too late for `until`" {
   expect can_be_on_time(generate(Luck { seed: 27266 }, 286_331_149))
 }

@@ -74,7 +74,7 @@ test "at the end of its route a rig sleeps in the lot, and then frees the space"
   expect trip.payments() == [(:fuel(125), -125)]
 }
 
-test "if that lot is full, it sleeps on the ramp and gets a ticket" {
+test "if the lot at the end of its route is full, a rig sleeps on the ramp and gets a ticket" {
   var trip = Trip { full: [:marrow_city] }
   trip.follow([:go(:marrow_city)])
   expect trip.stays() == [(:marrow_city, :ramp, 600)]
@@ -106,7 +106,7 @@ test "a rig sleeps at its preferred lot if it can, and there's no story to tell"
   expect trip.stays() == [(:marrow_city, :lot, 600)] and trip.turn.nights.is_empty()
 }
 
-test "it tries the fallbacks in order, and keeps an account of the night" {
+test "a rig tries its fallbacks in order, and keeps an account of the night" {
   var trip = Trip { full: [:marrow_city, :big_als] }
   trip.follow([bedtime])
   night = trip.only_night()
@@ -115,7 +115,7 @@ test "it tries the fallbacks in order, and keeps an account of the night" {
   expect trip.payments() == [(:fuel(240), -240)]
 }
 
-test "when every lot is full, it sleeps on the last one's ramp" {
+test "when all of a rest's lots are full, the rig sleeps on the last one's ramp" {
   var trip = Trip { full: Place.all }
   trip.follow([bedtime])
   expect trip.stays() == [(:twin_silos, :ramp, 600)] and trip.rig.balance == -490
@@ -311,14 +311,14 @@ test "a parked driver whose shift has run out finishes their rest before they lo
   expect trip.payments() == if berth is :ramp { [(:ticket, -250)] } else { [] }
 }
 
-test "a pickup that closes in the minute that the rest ends is made" {
+test "a pickup that closes in the minute that a parked driver's rest ends is made" {
   var trip = parked_in_town()
   trip.book_from_town(tuesday(1), tuesday(6))
   trip.follow(haul)
   trip.expect_stay(:lot, tuesday(6), loading)
 }
 
-test "one that closes sooner is missed, and charged while the driver sleeps on" {
+test "a pickup that closes before a parked driver has time is missed, and they sleep on" {
   var trip = parked_in_town()
   trip.book_from_town(tuesday(1), tuesday(5))
   trip.follow(haul)
@@ -334,7 +334,7 @@ test "a rested driver stays parked until the window opens" {
   trip.expect_stay(:lot, tuesday(7), loading)
 }
 
-test "a window that opens in the minute that the shift ends has to wait" {
+test "a parked driver sleeps on if the window opens in the minute that their shift ends" {
   var trip = parked_in_town()
   trip.book_from_town(monday(22), tuesday(7))
   trip.follow(haul)
@@ -478,7 +478,7 @@ test "a parked driver leaves for the dock as soon as it's open and they have tim
   stop.check()
 }
 
-test "that holds at the edge of each limit, in each berth and for both kinds of dock" {
+test "at each limit's edge and in each berth, a driver leaves for a dock as soon as they may" {
   Layover {
     berth: each(Berth.all),
     limit: each(Limit.all),
@@ -519,12 +519,12 @@ test "a driver with no time left at a full lot takes its ramp, though a fallback
     .ends_with(" With no time to go on, you slept on the ramp and got a ticket.")
 }
 
-test "if it's the week that's used up, they stay on the ramp for 34 hours on one ticket" {
+test "a driver whose week is used up at a full lot stays on its ramp for 34 hours, on one ticket" {
   var trip = rest_after_loading(monday(20), city_or_silos, week: 60 * hour)
   trip.expect_night_on_ramp(monday(20), wednesday(6))
 }
 
-test "they stay until the rest's set time" {
+test "a driver with no time left at a full lot stays on its ramp until the rest's set time" {
   var trip =
     rest_after_loading(monday(22, 15), Rest { ..city_or_silos, until: clock.stamp(tuesday(13)) })
   trip.expect_night_on_ramp(monday(22, 15), tuesday(13))
@@ -548,7 +548,7 @@ test "a driver with a minute left sets off for the fallback, and is towed back" 
   expect trip.rig.log.activity == :parked(:marrow_city, :yard)
 }
 
-test "one who has to drive from the dock to their rest with no time left is recovered there" {
+test "a driver who has to go from a dock to their rest with no time left is recovered there" {
   fallbacks: List<Place> = if each(false, true) { [:marrow_city] } else { [] }
   var trip = rest_after_loading(monday(22, 15), Rest { at: :twin_silos, fallbacks })
   trip.run_until(tuesday(0))
@@ -605,7 +605,7 @@ test "a driver who's asleep at a fallback of a new route's first rest takes that
   expect expected.payments.map(it => it.reason) == [:fuel(90)]
 }
 
-test "they set off if it isn't a fallback, if the route begins with a go, or from the yard" {
+test "a new route wakes a driver whose lot it doesn't list first, or who's in the yard" {
   elsewhere = Step.rest(Rest { at: :marrow_city, fallbacks: [:juniper] })
   cases: List<(Berth, List<Step>)> = [
     (:lot, [elsewhere]),
@@ -718,7 +718,7 @@ test "a margin of 60 gets a driver past the worst wreck, or keeps them off its r
     == Entry { from: monday(22), to: tuesday(8), activity: :parked(:juniper, :lot) }
 }
 
-test "with a smaller one, they can still run out on the road" {
+test "with a margin under 60, a driver can still run out of time on the road" {
   trip = trip_toward_wreck(94, margin: 0)
   expect trip.money() == [(monday(23, 34), -920)] and trip.payments().has((:recovery(34), -920))
   expect trip.rig.log.activity == :parked(:twin_silos, :yard)
@@ -757,7 +757,7 @@ test "a driver who stops short on the way to a rest takes that rest there" {
     == [(:twin_silos, tuesday(8)), (:marrow_city, tuesday(8, 52)), (:big_als, tuesday(9, 52))]
 }
 
-test "if that rest is short, they go on when it ends, but only if they have time for the road" {
+test "after a short rest at a stop short, a driver goes on only if they have time for the road" {
   (next, leaves) = each((Place.marrow_city, monday(21, 30)), (Place.coldwater, tuesday(6)))
   var trip = nearing_with(90, :twin_silos, monday(20))
   nap = Rest { at: :juniper, hours: 1, until: clock.stamp(monday(21, 30)) }
@@ -794,7 +794,7 @@ test "a parked driver with too little time for a new route sleeps on, with no ti
   expect trip.money().is_empty() and trip.turn.nights.is_empty()
 }
 
-test "a new route with a margin that fits, or with none, sends them off at once" {
+test "a new route with a margin that fits, or with none, sends a parked driver off at once" {
   var trip = resting_at_juniper()
   if each(false, true) { trip.order([:go(:twin_silos)], margin: 27) }
   expect trip.rig.log.activity is :parked(_, _)
@@ -802,7 +802,7 @@ test "a new route with a margin that fits, or with none, sends them off at once"
   expect trip.rig.log.activity is :driving(_, _) and trip.rig.log.since == monday(22)
 }
 
-test "a driver who was already parked still drives to their rest, once they can" {
+test "a parked driver whose margin holds them back still drives to their rest, once they can" {
   var trip = resting_at_juniper()
   trip.follow([:rest(Rest { at: :twin_silos, hours: 12 })], margin: 60)
   expect trip.stays() == [(:juniper, :lot, 600), (:twin_silos, :lot, 720)]
@@ -857,7 +857,7 @@ test "a driver with a margin skips a fallback that's out of reach" {
   expect night.full_lots.size == 1 and night.short_stop is none and trip.money().is_empty()
 }
 
-test "if all are skipped, they take the whole rest on the ramp" {
+test "a driver who skips all their fallbacks takes the whole rest on the ramp" {
   var trip = turned_away(89, [:juniper, :big_als])
   trip.expect_night_on_ramp(monday(21), tuesday(9))
   night = trip.only_night()
@@ -916,7 +916,7 @@ test "sending back a route and its margin costs a driver who has stopped short n
   expect nagged.turn.nights == left_alone.turn.nights
 }
 
-test "if the route that's sent back names their lot for a longer rest, they sleep on for that" {
+test "a route that's sent back extends a stop short, if it names that lot for a longer rest" {
   var trip = nearing_with(100, :twin_silos, monday(20))
   long_rest = Rest { at: :coldwater, fallbacks: [:twin_silos], hours: 12 }
   trip.order([:rest(Rest { at: :twin_silos, hours: 1 }), :rest(long_rest)], margin: 0)
@@ -966,7 +966,7 @@ test "a driver with a margin sets out in the first minute that they have time" (
   onward.check()
 }
 
-test "that holds at the edge of each limit, whether they're arriving or parked" {
+test "at each limit's edge, arriving or parked, a margin holds a driver no longer than it must" {
   margin = each(0, 60, 180)
   Onward {
     limit: each(Limit.all),
@@ -1063,7 +1063,7 @@ test "a driver sleeps through a drop, and then goes on with what's left of the r
   expect trip.stays()[0] == (:juniper, :lot, 600)
 }
 
-test "one who stopped short of a dropped pickup sets out at once, if they have time for that" {
+test "a drop ends a stop short of that pickup, if the driver has time for the next step's road" {
   (next, leaves) = each((Place.twin_silos, monday(21, 1)), (Place.red_mesa, tuesday(6)))
   var trip = nearing_with(100, :juniper, monday(20))
   pickup = Window { place: :port_ansel, opens: monday(17), closes: monday(21) }
