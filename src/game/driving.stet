@@ -96,26 +96,3 @@ spec fn is_cut_short(log: Logbook) -> Bool {
 spec fn is_stuck_in_yard(log: Logbook, now: Minute) -> Bool {
   log.activity is :parked(_, :yard) and log.is_out_of_time(now)
 }
-
-spec fn has_time_for(log: Logbook, road: Road, margin: Int, now: Minute) -> Bool {
-  log.covers(now) and log.hours_at(now).driving_left() >= delays.slow_minutes(road) + margin
-}
-
-// A driver who has time for the road takes it, and with a margin of 60 will reach its end. Any
-// other parks where they are, until the first minute that rest has given them enough, unless
-// they've pulled in on the way to a rest.
-spec fn heeds_margin(was: Rig, log: Logbook, road: Road, margin: Int, now: Minute) -> Bool {
-  opaque
-  if has_time_for(was.log, road, margin, now) {
-    return log.activity is :driving(taken, _)
-      and taken == road
-      and (margin < 60 or not is_cut_short(log))
-  }
-
-  needed = delays.slow_minutes(road) + margin
-  rests_here = was.log.activity is not :parked(_, _) and was.route.first() is some(:rest(_))
-  log.activity is :parked(place, _)
-    and place == was.place()
-    and log.until is some(end)
-    and (rests_here or was.log.hours_at(now).has_enough_after(end - now, needed))
-}

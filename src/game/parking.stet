@@ -37,14 +37,6 @@ fn Rig.prospect(self, rest: Rest, now: Minute) -> Prospect {
   :fallback(rest.from_fallback(index))
 }
 
-// With no margin, a driver sets off for any fallback so long as they have a minute left.
-fn Rig.is_within_reach(self, lot: Place, now: Minute) -> Bool {
-  left = @log.hours_at(now).driving_left()
-  if left == 0 { return false }
-  margin = @margin else return true
-  left >= delays.slow_minutes_between(@place(), lot) + margin
-}
-
 // A driver who's asleep at a fallback of a new route's first step takes that rest where they are.
 fn Rig.rest_here_if_listed(edit self) {
   :parked(place, :lot | :ramp) = @log.activity else return
@@ -60,27 +52,6 @@ fn Rig.is_due_to_leave_mid_rest(self, now: Minute) -> Bool {
     and (rest.at == place or rest.fallbacks.has(place))
     and @log.until is some(leaves)
     and leaves < rest.end(began: now - @log.hours_at(now).rested)
-}
-
-// A driver who has less than the `needed` minutes for their next road rests where they are.
-fn Rig.stop_short(edit self, edit turn: Turn, road: Road, needed: Int) {
-  claim is_accounted_for(old self, self, old turn, turn)
-  claim fees(turn) == fees(old turn)
-  claim @log.activity is :parked(_, _)
-
-  driver = @log.hours_at(turn.now)
-  was_parked = @log.activity is :parked(_, _)
-  stop = ShortStop { minutes_left: driver.driving_left(), toward: road.to }
-  _ = @bed_down(edit turn, :stopped_short(stop))
-
-  // One who has pulled in on the way to bed takes that rest here.
-  if not was_parked and @route.first() is some(:rest(rest)) {
-    end = rest.end(began: turn.now)
-    @route[0] = :rest(rest.only_at(@place()))
-    @stay_parked(edit turn, end)
-  } else {
-    @stay_parked(edit turn, turn.now + driver.rest_needed(needed))
-  }
 }
 
 // At the end of the route, the driver still needs a place for the night. After that the rig waits

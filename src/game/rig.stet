@@ -1,6 +1,6 @@
 // A player's truck, and how its driver follows the route. A rig takes a turn when its activity
 // ends, it misses a pickup or its orders change, and nothing happens to it in between.
-part accounting, bookings, driving, hauling, parking
+part accounting, bookings, driving, hauling, margins, parking
 
 import server/store
 import ./atlas { Place, Road }
