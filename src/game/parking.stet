@@ -37,23 +37,6 @@ fn Rig.prospect(self, rest: Rest, now: Minute) -> Prospect {
   :fallback(rest.from_fallback(index))
 }
 
-// A driver who's asleep at a fallback of a new route's first step takes that rest where they are.
-fn Rig.rest_here_if_listed(edit self) {
-  :parked(place, :lot | :ramp) = @log.activity else return
-  if @route.first() is some(:rest(rest)) and rest.fallbacks.find(place) is some(index) {
-    @route[0] = :rest(rest.from_fallback(index))
-  }
-}
-
-// Whether the first step is a rest that names the driver's lot or ramp, and outlasts their stay.
-fn Rig.is_due_to_leave_mid_rest(self, now: Minute) -> Bool {
-  @log.activity is :parked(place, :lot | :ramp)
-    and @route.first() is some(:rest(rest))
-    and (rest.at == place or rest.fallbacks.has(place))
-    and @log.until is some(leaves)
-    and leaves < rest.end(began: now - @log.hours_at(now).rested)
-}
-
 // At the end of the route, the driver still needs a place for the night. After that the rig waits
 // in the yard, so that players who are away don't fill the lots.
 fn Rig.stand_down(edit self, edit turn: Turn) {
@@ -158,8 +141,4 @@ spec fn sleeps_on(was: Logbook, log: Logbook, rest: Rest, now: Minute) -> Bool {
   log.activity == was.activity
     and log.since == was.since
     and log.until == waking_time(was, rest, now)
-}
-
-spec fn sleeps_past(was: Logbook, log: Logbook, rest: Rest, now: Minute) -> Bool {
-  log == was and if log.until is some(end) { end >= waking_time(was, rest, now) } else { true }
 }

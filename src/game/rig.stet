@@ -1,6 +1,6 @@
 // A player's truck, and how its driver follows the route. A rig takes a turn when its activity
 // ends, it misses a pickup or its orders change, and nothing happens to it in between.
-part accounting, bookings, driving, hauling, margins, parking
+part accounting, bookings, driving, hauling, margins, parking, rerouting
 
 import server/store
 import ./atlas { Place, Road }
@@ -141,35 +141,6 @@ pub fn Rig.take_turn(edit self, edit turn: Turn) {
   }
 
   @carry_on(edit turn)
-}
-
-pub fn Rig.set_route(edit self, edit turn: Turn, steps: [Step], margin: Margin?) {
-  claim is_accounted_for(old self, self, old turn, turn)
-  claim keeps_its_bookings(old self, self, old turn, turn)
-
-  // A driver who's asleep in a place that the first step names isn't woken to look for a bed.
-  claim if succeeds
-      and steps.first() is some(:rest(rest))
-      and is_mid_rest(old @log, [rest.at] + rest.fallbacks, rest, turn.now) {
-    sleeps_on(old @log, @log, rest, turn.now)
-      or (is_sent_back(old self, steps, margin) and sleeps_past(old @log, @log, rest, turn.now))
-  }
-
-  in_trailer = if @log.activity is :unloading(_, _) { none } else { @trailer?.id }
-  route.validate(steps, @booked.map(load => load.id), in_trailer, turn.now)
-
-  // Looking at the same orders afresh could end a stop short early, by counting a rest as taken.
-  is_unchanged = margin is not none and margin == @margin and steps == @route
-  if is_unchanged and not @is_due_to_leave_mid_rest(turn.now) { return }
-
-  @route = steps
-  @margin = margin
-  @rest_here_if_listed()
-  @reconsider(edit turn)
-}
-
-spec fn is_sent_back(rig: Rig, steps: [Step], margin: Margin?) -> Bool {
-  rig.margin is not none and margin == rig.margin and steps == rig.route
 }
 
 // A rig that's standing idle acts on new orders at once. Any other finishes what it's doing.
