@@ -12,19 +12,42 @@ import server/two_worlds
 
 fn with_server(scenario: fn()) { scenarios.run(main, scenario) }
 
-fn sign_up(name: Str) -> TestClient {
-  as_user(name).with_login(anonymous().post("/join", "name={name}&password={name}+password", :form))
+fn password_of(name: Str) -> Text { "{name} password" }
+
+// Sends a player's name and password to /join or /login.
+fn send_login(path: Str, name: Str) -> Reply {
+  anonymous().post(path, "name={name}&password={password_of(name).replace(" ", "+")}", :form)
 }
 
-fn log_in(name: Str) -> TestClient {
-  as_user(name)
-    .with_login(anonymous().post("/login", "name={name}&password={name}+password", :form))
-}
+fn sign_up(name: Str) -> TestClient { as_user(name).with_login(send_login("/join", name)) }
 
-const night_in_town = `{"route":[{"rest":{"at":"marrow_city","fallbacks":["twin_silos"]}}]}`
+fn log_in(name: Str) -> TestClient { as_user(name).with_login(send_login("/login", name)) }
+
+const town_or_silos = `{"rest":{"at":"marrow_city","fallbacks":["twin_silos"]}}`
+const night_in_town = route_of([town_or_silos])
 
 fn add_rig(player: TestClient, name: Str) -> Reply {
   player.post("/rig", json.object().put("name", name).finish())
+}
+
+// Signs a player up, and names their rig.
+fn trucker(name: Str, rig_name: Str = "Mule") -> TestClient {
+  player = sign_up(name)
+  expect add_rig(player, rig_name).status() == 201
+  player
+}
+
+fn truckers(names: [Str]) -> List<TestClient> { names.map(name => trucker(name)) }
+
+// Four players set out a minute apart for the three spaces in Marrow City. Ann is last.
+fn race_to_town() -> List<TestClient> {
+  players = truckers(["ann", "bo", "cy", "di"])
+  for player in reverse players {
+    _ = player.put("/rig/route", night_in_town)
+    wait(1m)
+  }
+
+  players
 }
 
 fn newest_load() -> Int {
@@ -37,8 +60,8 @@ fn book(player: TestClient, id: Int) -> Reply {
 }
 
 fn route_to_haul(id: Int) -> Text {
-  `{"route":[{"go":"twin_silos"},{"pick_up":ID},{"deliver":ID},`.replace("ID", "{id}")
-    + `{"rest":{"at":"marrow_city","fallbacks":["twin_silos","big_als"]}}]}`
+  bedtime = `{"rest":{"at":"marrow_city","fallbacks":["twin_silos","big_als"]}}`
+  route_of([go("twin_silos"), pick_up(id), deliver(id), bedtime])
 }
 
 test "a player runs one rig, which survives a crash" with scenarios {
@@ -68,27 +91,37 @@ test "a name that could wipe a screen, or that shows nothing, makes no rig" with
 test "a name with accents or emoji is shown as it was sent" with scenarios {
   name = each("Zoë's 🚚", "👩\u{200d}🔧", "❤\u{fe0f}")
   with_server(() => {
-    ann = sign_up("ann")
-    expect add_rig(ann, name).status() == 201
+    ann = trucker("ann", name)
     expect ann.get("/standings").text_at("rigs.0.name") == name
     expect ann.get("/rig").text_at("name") == name
   })
 }
 
 // If they leave at 00:25, these steps reach Marrow City at one, when its lot is always full.
-fn late_arrival(leaves: Moment) -> Text {
-  `{"go":"twin_silos"},{"rest":{"at":"twin_silos","until":"LEAVES"}},{"rest":{"at":"marrow_city"}}`.replace(
-    "LEAVES",
-    time.format(leaves),
-  )
+fn late_arrival(leaves: Moment, rest: Str = `{"rest":{"at":"marrow_city"}}`) -> List<Text> {
+  wait_at_silos =
+    `{"rest":{"at":"twin_silos","until":"LEAVES"}}`.replace("LEAVES", time.format(leaves))
+  [go("twin_silos"), wait_at_silos, rest]
 }
+
+// The first such time in a scene.
+const first_night = moment("2027-03-02T00:25:00Z")
 
 fn route_of(steps: [Text]) -> Text { `{"route":[` + steps.join(",") + "]}" }
 
 // The same orders with a margin, which is given as JSON.
 fn with_margin(orders: Str, margin: Str) -> Text { `{"margin":` + margin + "," + orders[1..] }
 
-fn step(name: Str, load: Int) -> Text { json.object().put(name, load).finish() }
+fn go(place: Str) -> Text { json.object().put("go", place).finish() }
+
+fn pick_up(load: Int) -> Text { json.object().put("pick_up", load).finish() }
+
+fn deliver(load: Int) -> Text { json.object().put("deliver", load).finish() }
+
+// So many trips across the map and back. Each is two steps.
+fn laps(count: Size) -> List<Text> {
+  List.filled_by(2 * count, it => go(if it % 2 == 0 { "port_ansel" } else { "cinder_bay" }))
+}
 
 // The load whose pickup closes last, which a rig can reach from anywhere.
 fn latest_load(player: TestClient) -> Int {
@@ -101,8 +134,7 @@ fn latest_load(player: TestClient) -> Int {
 // The next two tests find each route by themselves. If they can't make a request work, send that
 // route one here.
 fn set_up_customer(name: Str) -> Customer {
-  (owner, spare) = (sign_up(name), log_in(name))
-  expect add_rig(owner, "{name} express").status() == 201
+  (owner, spare) = (trucker(name, "{name} express"), log_in(name))
   load = book(owner, newest_load()).int_at("id")
   expect owner.post("/rig/forecast", route_to_haul(load)).status() == 200
   expect owner.put("/rig/route", route_to_haul(load)).status() == 200
@@ -111,16 +143,13 @@ fn set_up_customer(name: Str) -> Customer {
 
 // This player also has a load in the trailer, a logbook and a night on a ramp, for a route to leak.
 fn set_up_veteran(name: Str) -> Customer {
-  (owner, spare) = (sign_up(name), log_in(name))
-  expect add_rig(owner, "{name} express").status() == 201
+  (owner, spare) = (trucker(name, "{name} express"), log_in(name))
   carried = book(owner, latest_load(owner)).int_at("id")
-  now = time.parse(owner.get("/rig").text_at("now")) else panic("it's a time")
+  now = moment(owner.get("/rig").text_at("now"))
   leaves = now.round_up(day) + day * 2 + 25m
-  expect owner.put("/rig/route", route_of([step("pick_up", carried), late_arrival(leaves)]))
-      .status()
+  expect owner.put("/rig/route", route_of([pick_up(carried)] + late_arrival(leaves))).status()
     == 200
-  move_clock(day * 4)
-  wait(3s)
+  skip(day * 4)
   expect owner.get("/rig/nights").text_at("nights.0.berth") == "ramp"
   cursor = owner.get("/rig/logbook?limit=1").text_at("next")
   expect owner.get("/rig/logbook?cursor={cursor}").status() == 200
@@ -131,17 +160,17 @@ fn set_up_veteran(name: Str) -> Customer {
   expect owner.delete("/rig/loads/{unwanted}").status() == 204
 
   bedtime = `{"rest":{"at":"juniper","hours":500,"fallbacks":["twin_silos","big_als"]}}`
-  delivery = step("deliver", carried)
+  delivery = deliver(carried)
   for route in [
-    route_of([delivery, step("pick_up", load)]),
-    route_of([`{"go":"twin_silos"}`]),
+    route_of([delivery, pick_up(load)]),
+    route_of([go("twin_silos")]),
     route_of([bedtime, delivery]),
   ] {
     expect owner.post("/rig/forecast", route).status() == 200
     expect owner.put("/rig/route", route).status() == 200
   }
 
-  expect leave(sign_up("{name}2"), "{name}2").status() == 204
+  expect leave(sign_up("{name}2")).status() == 204
   Customer { people: [owner], leavers: [(spare, spare.new_request("POST", "/logout", ""))] }
 }
 
@@ -160,26 +189,23 @@ test "nobody else can tell what a player's route is, or when they drove, paid an
     with scenarios {
   set_time_limit(5m)
   two_worlds.run(with_server, worlds => {
-    (ann, bo) = (sign_up("ann"), sign_up("bo"))
-    for player in [ann, bo] { _ = add_rig(player, "Mule") }
+    (ann, bo) = (trucker("ann"), trucker("bo"))
     load = book(ann, latest_load(ann)).int_at("id")
-    leaves = time.parse("2027-03-02T00:25:00Z") else panic("it's a time")
-    _ = bo.put("/rig/route", route_of([late_arrival(leaves)]))
+    _ = bo.put("/rig/route", route_of(late_arrival(first_night)))
     layover = `{"rest":{"at":"marrow_city","hours":30}}`
     _ = worlds.secretly_either(
       owner: ann,
       outsiders: [bo, anonymous()],
-      () => ann.put("/rig/route", route_of([late_arrival(leaves), layover, step("pick_up", load)])),
+      () => ann.put("/rig/route", route_of(late_arrival(first_night) + [layover, pick_up(load)])),
       () => ann.put(
         "/rig/route",
-        with_margin(route_of([late_arrival(leaves + 7m), layover, `{"go":"juniper"}`]), "45"),
+        with_margin(route_of(late_arrival(first_night + 7m) + [layover, go("juniper")]), "45"),
       ),
     )
 
-    move_clock(day)
-    wait(3s)
+    skip(day)
     expect ann.get("/rig/nights").text_at("nights.0.berth") == "ramp"
-    for theft in [step("pick_up", load), step("deliver", load)] {
+    for theft in [pick_up(load), deliver(load)] {
       expect bo.put("/rig/route", route_of([theft])).status() == 409
       expect bo.post("/rig/forecast", route_of([theft])).status() == 409
     }
@@ -199,7 +225,7 @@ test "an old session needs the password to delete the account" with scenarios {
     ann = sign_up("ann")
     wait(day)
     expect ann.delete("/me").status() == 403
-    expect ann.call("DELETE", "/me", `{"password":"ann password"}`).status() == 204
+    expect leave(ann).status() == 204
   })
 }
 
@@ -221,8 +247,7 @@ test "the board keeps up with the clock, at any pace, and never goes back" with 
     first = anonymous().get("/loads")
     expect first.text_at("now") == "2027-03-01T09:00:00Z" and first.int_at("loads.size") > 20
 
-    move_clock(day)
-    wait(3s)
+    skip(day)
     next_day = anonymous().get("/loads")
     expect next_day.text_at("now") == "2027-03-02T09:00:00Z"
     expect not next_day.contains("{first.int_at("loads.0.id")}")
@@ -239,6 +264,14 @@ test "the board keeps up with the clock, at any pace, and never goes back" with 
 }
 
 fn game_time() -> Text { anonymous().get("/lots").text_at("now") }
+
+fn moment(text: Str) -> Moment { time.parse(text) else panic("it's a time") }
+
+// Moves the clock on, and gives the game time to catch up.
+fn skip(time_away: Duration) {
+  move_clock(time_away)
+  wait(3s)
+}
 
 test "a game that's restarted at a slower pace waits no longer than the clock was set back"
     with scenarios {
@@ -285,19 +318,18 @@ test "a rig follows its route while its owner is away" with scenarios {
 
 test "a bad route is refused, and the old one stands" with scenarios {
   with_server(() => {
-    ann = sign_up("ann")
-    _ = add_rig(ann, "Mule")
+    ann = trucker("ann")
     before = ann.put("/rig/route", night_in_town)
-    unbooked = ann.put("/rig/route", `{"route":[{"go":"juniper"},{"pick_up":1}]}`)
+    unbooked = ann.put("/rig/route", route_of([go("juniper"), pick_up(1)]))
     expect unbooked.status() == 409 and unbooked.text_at("error") == "not_booked"
     expect unbooked.text_at("message").starts_with("Step 2 ")
-    for step in [
-      `{"go":"atlantis"}`,
-      `{"rest":{"at":"juniper","hours":0}}`,
-      `{"rest":{"at":"juniper","until":"9999-12-31T23:59:59Z"}}`,
-      `{"go":"juniper"},`.repeat(100) + `{"go":"juniper"}`,
+    for bad in [
+      route_of([go("atlantis")]),
+      route_of([`{"rest":{"at":"juniper","hours":0}}`]),
+      route_of([`{"rest":{"at":"juniper","until":"9999-12-31T23:59:59Z"}}`]),
+      route_of(List.filled(101, go("juniper"))),
     ] {
-      expect ann.put("/rig/route", `{"route":[` + step + "]}").status() == 400
+      expect ann.put("/rig/route", bad).status() == 400
     }
 
     expect ann.get("/rig").body == before.body
@@ -316,7 +348,7 @@ test "a margin lasts until the next route, and a bad one changes nothing" with s
       expect ann.post("/rig/forecast", with_margin(route_of([]), bad)).status() == 400
     }
 
-    expect ann.put("/rig/route", with_margin(route_of([step("pick_up", 1)]), "5")).status() == 409
+    expect ann.put("/rig/route", with_margin(route_of([pick_up(1)]), "5")).status() == 409
     expect ann.post("/rig/forecast", with_margin(night_in_town, "5")).status() == 200
     expect ann.get("/rig").body == before.body
 
@@ -331,12 +363,11 @@ test "a margin lasts until the next route, and a bad one changes nothing" with s
 test "a driver who has stopped short sleeps on through a restart, as the forecast said"
     with scenarios {
   with_server(() => {
-    ann = sign_up("ann")
-    _ = add_rig(ann, "Mule")
-    _ = ann.put("/rig/route", route_of([`{"go":"cinder_bay"}`]))
+    ann = trucker("ann")
+    _ = ann.put("/rig/route", route_of([go("cinder_bay")]))
     wait(11h, jumps: 10)  // She's asleep there, with under 180 minutes left of her shift.
 
-    orders = with_margin(route_of([`{"go":"heron_marsh"}`]), "180")
+    orders = with_margin(route_of([go("heron_marsh")]), "180")
     expect ann.post("/rig/forecast", orders).int_at("entries.0.minutes") == 600
     asleep = ann.put("/rig/route", orders)
     expect asleep.text_at("doing.remark") == "Parked in the lot at Cinder Bay."
@@ -344,8 +375,7 @@ test "a driver who has stopped short sleeps on through a restart, as the forecas
     start([])
     expect ann.get("/rig").body == asleep.body
 
-    move_clock(day)
-    wait(3s)
+    skip(day)
     logbook = ann.get("/rig/logbook")
     expect logbook.text_at("entries.2.from") == asleep.text_at("doing.from")
     expect logbook.int_at("entries.2.minutes") == 600
@@ -354,12 +384,10 @@ test "a driver who has stopped short sleeps on through a restart, as the forecas
 
 test "a player comes back to an account of where their driver stopped short" with scenarios {
   with_server(() => {
-    ann = sign_up("ann")
-    _ = add_rig(ann, "Mule")
-    far_and_back = route_of([`{"go":"cinder_bay"}`, `{"go":"juniper"}`])
+    ann = trucker("ann")
+    far_and_back = route_of([go("cinder_bay"), go("juniper")])
     _ = ann.put("/rig/route", with_margin(far_and_back, "180"))
-    move_clock(11h)
-    wait(3s)
+    skip(11h)
 
     nights = ann.get("/rig/nights")
     expect nights.int_at("nights.size") == 1 and nights.json_at("nights.0.stopped_short") == "true"
@@ -370,8 +398,7 @@ test "a player comes back to an account of where their driver stopped short" wit
 
 test "when several players book one load at once, one gets it" with scenarios {
   with_server(() => {
-    players = ["ann", "bo", "cy"].map(sign_up)
-    for player in players { _ = add_rig(player, "Mule") }
+    players = truckers(["ann", "bo", "cy"])
     id = newest_load()
     statuses = simulate(only: [], () => tasks.map_index(3, i => book(players[i], id).status()))
     expect statuses.sorted() == [201, 409, 409] and newest_load() != id
@@ -383,8 +410,7 @@ test "when several players book one load at once, one gets it" with scenarios {
 
 test "a canceled load costs a fee, and goes back on the board for the others" with scenarios {
   with_server(() => {
-    (ann, bo) = (sign_up("ann"), sign_up("bo"))
-    for player in [ann, bo] { _ = add_rig(player, "Mule") }
+    (ann, bo) = (trucker("ann"), trucker("bo"))
     id = newest_load()
     for unposted in [id + 1, -1, Int.max_value()] {
       expect book(ann, unposted).text_at("error") == "not_on_board"
@@ -405,7 +431,7 @@ test "a canceled load costs a fee, and goes back on the board for the others" wi
 // Books the load that was posted last, and returns its id and when its pickup closes.
 fn book_newest(player: TestClient) -> (Int, Moment) {
   load = book(player, newest_load())
-  (load.int_at("id"), time.parse(load.text_at("pickup.closes")) else panic("it's a time"))
+  (load.int_at("id"), moment(load.text_at("pickup.closes")))
 }
 
 // Moves the clock to the start of a minute, and gives the game time to get there.
@@ -417,8 +443,7 @@ fn skip_to(minute: Moment) {
 
 test "a load that a player has missed goes by itself, for one fee" with scenarios {
   with_server(() => {
-    ann = sign_up("ann")
-    _ = add_rig(ann, "Mule")
+    ann = trucker("ann")
     (id, closes) = book_newest(ann)
     skip_to(closes)
     expect ann.get("/rig").int_at("booked.0.id") == id and ann.get("/rig").int_at("balance") == 0
@@ -427,7 +452,7 @@ test "a load that a player has missed goes by itself, for one fee" with scenario
     expect ann.get("/rig").int_at("booked.size") == 0 and ann.get("/rig").int_at("balance") == -150
     expect ann.get("/standings").int_at("rigs.0.balance") == -150
     expect ann.delete("/rig/loads/{id}").status() == 404
-    pickup = route_of([step("pick_up", id)])
+    pickup = route_of([pick_up(id)])
     for refusal in [ann.put("/rig/route", pickup), ann.post("/rig/forecast", pickup)] {
       expect refusal.status() == 409 and refusal.text_at("error") == "not_booked"
     }
@@ -443,8 +468,7 @@ test "a load that a player has missed goes by itself, for one fee" with scenario
 test "a forecast shows the fees for loads that its route leaves out, and charges none"
     with scenarios {
   with_server(() => {
-    ann = sign_up("ann")
-    _ = add_rig(ann, "Mule")
+    ann = trucker("ann")
     for _ in 0..3 { _ = book_newest(ann) }
     before = ann.get("/rig")
     expect ann.post("/rig/forecast", route_of([])).int_at("profit") == 0
@@ -457,8 +481,7 @@ test "a forecast shows the fees for loads that its route leaves out, and charges
 test "whatever fails, cancellations that race a drop leave one fee" with scenarios {
   set_time_limit(120s)
   with_server(() => {
-    ann = sign_up("ann")
-    _ = add_rig(ann, "Mule")
+    ann = trucker("ann")
     (id, closes) = book_newest(ann)
     skip_to(closes)
     ends = simulate(() => tasks.map_index(3, index => {
@@ -478,12 +501,7 @@ test "whatever fails, cancellations that race a drop leave one fee" with scenari
 test "the fourth rig into a lot of three comes back to its logbook, its bills and the story"
     with scenarios {
   with_server(() => {
-    players = ["ann", "bo", "cy", "di"].map(sign_up)
-    for player in players { _ = add_rig(player, "Mule") }
-    for player in reverse players {
-      _ = player.put("/rig/route", night_in_town)
-      wait(1m)
-    }
+    players = race_to_town()
 
     // It all happens while the server is down.
     kill()
@@ -508,9 +526,7 @@ test "the fourth rig into a lot of three comes back to its logbook, its bills an
   })
 }
 
-fn on_first_day(time_of_day: Str) -> Moment {
-  time.parse("2027-03-01T{time_of_day}:00Z") else panic("it's a time")
-}
+fn on_first_day(time_of_day: Str) -> Moment { moment("2027-03-01T{time_of_day}:00Z") }
 
 test "the newest account loses a tie for the last space, though the clock was set back for it"
     with scenarios {
@@ -553,7 +569,7 @@ test "a tie goes to whoever joined first, whatever else has happened" (newcomers
     guests = List.filled_by(5, it => sign_up("guest{it}"))
     var players = List<TestClient>()
     for index, newcomer in newcomers {
-      if newcomer.another_leaves { expect leave(guests[index], "guest{index}").status() == 204 }
+      if newcomer.another_leaves { expect leave(guests[index]).status() == 204 }
       if newcomer.restarts { kill() }
       move_clock(1s * newcomer.clock_moves)
       if newcomer.restarts { start([]) }
@@ -564,7 +580,7 @@ test "a tie goes to whoever joined first, whatever else has happened" (newcomers
     line = List.filled_by(5, it => it).sorted_by(it => newcomers[it].place_in_line)
     for index in line { _ = add_rig(players[index], "Mule") }
     for index in line {
-      _ = players[index].put("/rig/route", route_of([`{"go":"marrow_city"}`]))
+      _ = players[index].put("/rig/route", route_of([go("marrow_city")]))
     }
 
     skip_to(on_first_day("15:59"))
@@ -574,19 +590,13 @@ test "a tie goes to whoever joined first, whatever else has happened" (newcomers
 
 test "adding a step to a route doesn't wake a driver who's asleep at its fallback" with scenarios {
   with_server(() => {
-    players = ["ann", "bo", "cy", "di"].map(sign_up)
-    for player in players { _ = add_rig(player, "Mule") }
-    for player in reverse players {
-      _ = player.put("/rig/route", night_in_town)
-      wait(1m)
-    }
-
+    players = race_to_town()
     wait(10h, jumps: 10)
     ann = players[0]
     asleep = ann.get("/rig")
     expect asleep.text_at("doing.remark") == "Parked in the lot at Twin Silos."
 
-    longer = night_in_town.replace("}}]}", `}},{"go":"juniper"}]}`)
+    longer = route_of([town_or_silos, go("juniper")])
     forecast = ann.post("/rig/forecast", longer)
     expect forecast.text_at("entries.0.from") == asleep.text_at("doing.from")
     expect forecast.int_at("entries.0.minutes") == 600
@@ -600,9 +610,7 @@ test "adding a step to a route doesn't wake a driver who's asleep at its fallbac
 
 test "everyone sees how full the lots are, and who has earned most" with scenarios {
   with_server(() => {
-    (ann, bo) = (sign_up("ann"), sign_up("bo"))
-    _ = add_rig(ann, "Mule")
-    _ = add_rig(bo, "Dozer")
+    (ann, bo) = (trucker("ann"), trucker("bo", "Dozer"))
     _ = ann.put("/rig/route", night_in_town)
     wait(5h, jumps: 10)
     expect anonymous().get("/lots").json_at("lots.2")
@@ -618,17 +626,16 @@ test "everyone sees how full the lots are, and who has earned most" with scenari
 
 test "a forecast starts from where the rig is, and changes nothing" with scenarios {
   with_server(() => {
-    ann = sign_up("ann")
-    _ = add_rig(ann, "Mule")
+    ann = trucker("ann")
     _ = ann.put("/rig/route", night_in_town)
     wait(5h, jumps: 10)
     before = ann.get("/rig")
 
-    forecast = ann.post("/rig/forecast", `{"route":[{"go":"big_als"}]}`)
+    forecast = ann.post("/rig/forecast", route_of([go("big_als")]))
     expect forecast.int_at("profit") == -40 and forecast.int_at("entries.1.minutes") == 46
     expect forecast.int_at("entries.1.minutes_left_to_drive")
       == before.int_at("minutes_left.to_drive") - 46
-    expect ann.post("/rig/forecast", `{"route":[{"deliver":1}]}`).status() == 409
+    expect ann.post("/rig/forecast", route_of([deliver(1)])).status() == 409
     expect ann.get("/rig").body == before.body
   })
 }
@@ -636,15 +643,13 @@ test "a forecast starts from where the rig is, and changes nothing" with scenari
 test "whatever fails, acknowledged orders are kept, and nothing is charged twice" with scenarios {
   set_time_limit(120s)
   with_server(() => {
-    ann = sign_up("ann")
-    _ = add_rig(ann, "Mule")
+    ann = trucker("ann")
     load = book(ann, newest_load()).int_at("id")
     retrying = ann.with_header("idempotency-key", "cancel")
     orders = simulate(() => {
       _ = retrying.delete("/rig/loads/{load}")
       reply = ann.put("/rig/route", night_in_town)
-      move_clock(4h)
-      wait(3s)
+      skip(4h)
       reply
     })
 
@@ -668,8 +673,7 @@ type Order = create | set_route | book | cancel
 data Players { ann: TestClient, bo: TestClient, held: Int, on_offer: Int }
 
 fn Players.new() -> Players {
-  (ann, bo) = (sign_up("ann"), sign_up("bo"))
-  _ = add_rig(ann, "Mule")
+  (ann, bo) = (trucker("ann"), sign_up("bo"))
   held = book(ann, newest_load()).int_at("id")
   Players { ann, bo, held, on_offer: newest_load() }
 }
@@ -714,10 +718,9 @@ test "a cancellation's fee is dated now, even if the game's own tick hasn't come
 
 // Moves the clock so far that catching up takes more turns than the server plays in one change.
 fn fall_far_behind() {
-  laps = `{"go":"port_ansel"},{"go":"cinder_bay"},`.repeat(20)
-  for trucker in ["ed", "flo", "gus"].map(sign_up) {
-    _ = add_rig(trucker, "Roamer")
-    expect trucker.put("/rig/route", `{"route":[` + laps + `{"go":"juniper"}]}`).status() == 200
+  for name in ["ed", "flo", "gus"] {
+    expect trucker(name, "Roamer").put("/rig/route", route_of(laps(20) + [go("juniper")])).status()
+      == 200
   }
 
   wait(3s)
@@ -747,28 +750,26 @@ test "an order is refused until the game has caught up, and reads show how far i
 
 test "a player who leaves gives back their space and their booked loads" with scenarios {
   with_server(() => {
-    ann = sign_up("ann")
-    _ = add_rig(ann, "Mule")
+    ann = trucker("ann")
     _ = ann.put("/rig/route", night_in_town)
     wait(5h, jumps: 10)
     load = book(ann, newest_load()).int_at("id")
-    expect ann.call("DELETE", "/me", `{"password":"ann password"}`).status() == 204
+    expect leave(ann).status() == 204
     expect becomes_true(10s, () => newest_load() == load)
     expect anonymous().get("/lots").int_at("lots.2.free") == 3
   })
 }
 
-fn leave(player: TestClient, name: Str) -> Reply {
-  player.call("DELETE", "/me", json.object().put("password", "{name} password").finish())
+fn leave(player: TestClient) -> Reply {
+  player.call("DELETE", "/me", json.object().put("password", password_of(player.name)).finish())
 }
 
 // Ann, Bo and Cy take the three spaces in Marrow City. Di gets there at about 13:20.
 fn fill_the_city() -> (TestClient, TestClient) {
-  players = ["ann", "bo", "cy", "di"].map(sign_up)
-  for player in players { _ = add_rig(player, "Mule") }
+  players = truckers(["ann", "bo", "cy", "di"])
   for player in players[..3] { _ = player.put("/rig/route", night_in_town) }
   wait(2h, jumps: 4)
-  _ = players[3].put("/rig/route", `{"route":[{"go":"marrow_city"}]}`)
+  _ = players[3].put("/rig/route", route_of([go("marrow_city")]))
   wait(1h, jumps: 2)
   (players[0], players[3])
 }
@@ -778,7 +779,7 @@ test "a player who leaves doesn't free their space in the game's past" with scen
   with_server(() => {
     (ann, di) = fill_the_city()
     if is_far_behind { fall_far_behind() } else { move_clock(3h) }
-    expect leave(ann, "ann").status() == 204
+    expect leave(ann).status() == 204
     if crashes {
       kill()
       start([])
@@ -794,7 +795,7 @@ test "a player doesn't hold their space through an outage that begins as they le
     with scenarios {
   with_server(() => {
     (ann, di) = fill_the_city()
-    expect leave(ann, "ann").status() == 204
+    expect leave(ann).status() == 204
     kill()
     move_clock(3h)
     start([])
@@ -804,16 +805,12 @@ test "a player doesn't hold their space through an outage that begins as they le
 }
 
 // As many steps as a route may have. They take about 120 days, and fill ten logbook lines a day.
-fn longest_route() -> Text {
-  route_of(List.filled(50, `{"go":"port_ansel"},{"go":"cinder_bay"}`))
-}
+fn longest_route() -> Text { route_of(laps(50)) }
 
 // Gives each of these players a rig, and drives them all for 110 days.
 fn drive_for_a_season(names: [Text]) {
   for name in names {
-    player = sign_up(name)
-    _ = add_rig(player, "Roamer")
-    expect player.put("/rig/route", longest_route()).status() == 200
+    expect trucker(name, "Roamer").put("/rig/route", longest_route()).status() == 200
   }
 
   move_clock(day * 110)
@@ -835,33 +832,30 @@ fn fill_the_disk(player: TestClient) {
 
 fn rows_of(id: Str) -> Int { stored_rows().count(row => row.key.contains(id)) }
 
-fn id_of(name: Str) -> Text {
-  anonymous().post("/login", "name={name}&password={name}+password", :form).text_at("id")
-}
+fn id_of(name: Str) -> Text { send_login("/login", name).text_at("id") }
 
 test "players can leave while the disk is full, and their rigs and records go once there's room"
     with scenarios {
   set_time_limit(120s)
   days_behind = each(1, 0)
   with_server(() => {
-    _ = add_rig(sign_up("bo"), "Dozer")
+    _ = trucker("bo", "Dozer")
     drive_for_a_season(["ann"] + List.filled_by(8, it => "p{it}"))
-    leavers = ["bo", "ann"].map(name => (name, id_of(name), log_in(name)))
-    expect stored_rows("entries").count(row => row.key.contains(leavers[1].1)) >= 1000
+    leavers = ["bo", "ann"].map(name => (id_of(name), log_in(name)))
+    expect stored_rows("entries").count(row => row.key.contains(leavers[1].0)) >= 1000
 
     fill_the_disk(log_in("p0"))
     stopped_at = game_time()
-    move_clock(day * days_behind)
-    wait(3s)
+    skip(day * days_behind)
     expect game_time() == stopped_at
-    for (name, _, player) in leavers {
-      expect leave(player, name).status() == 204
+    for (_, player) in leavers {
+      expect leave(player).status() == 204
       expect player.get("/rig").status() == 401
     }
 
     set_free_bytes(1 << 30)
     wait(10s)
-    expect leavers.all(((_, id, _)) => rows_of(id) == 0) and stored_rows("rigs").size == 8
+    expect leavers.all(((id, _)) => rows_of(id) == 0) and stored_rows("rigs").size == 8
   })
 }
 
@@ -875,11 +869,9 @@ test "every player can leave a full disk, whatever they hold and however far beh
     drive_for_a_season(names[..30])
 
     // Ann goes last, with a space, three bookings and as many sessions as there can be.
-    ann = sign_up("ann")
-    _ = add_rig(ann, "Mule")
+    ann = trucker("ann")
     _ = ann.put("/rig/route", night_in_town)
-    move_clock(4h)
-    wait(3s)
+    skip(4h)
     expect ann.get("/rig").text_at("doing.remark") == "Parked in the lot at Marrow City."
     for _ in 0..3 { _ = book_newest(ann) }
     for _ in 0..20 { _ = log_in("ann") }
@@ -887,9 +879,9 @@ test "every player can leave a full disk, whatever they hold and however far beh
     players = names.map(log_in)
     fill_the_disk(players[0])
     move_clock(behind)
-    for index, player in players {
+    for player in players {
       wait(1s)
-      expect leave(player, names[index]).status() == 204
+      expect leave(player).status() == 204
     }
 
     // What's left to do outlasts a crash, and a start on the full disk.
@@ -938,8 +930,7 @@ fn pages(player: TestClient, list: Records, limit: Int, pause: Duration = 0s) ->
     )
     expect found.size <= 50
     cursor = json.parse(reply.body).at("next").opt_text() else return found
-    move_clock(pause)
-    wait(3s)
+    skip(pause)
   }
 }
 
@@ -950,20 +941,14 @@ fn texts_at(lines: [Text], field: Str) -> List<Text> {
 
 test "a player can page through all of their records, newest first" with scenarios {
   with_server(() => {
-    ann = sign_up("ann")
-    _ = add_rig(ann, "Mule")
+    ann = trucker("ann")
 
     // She finds Marrow City full three times, and on the second night falls back to Twin Silos.
-    leaves = time.parse("2027-03-02T00:25:00Z") else panic("it's a time")
-    second_night = late_arrival(leaves + day)
-      .replace(`"marrow_city"`, `"marrow_city","fallbacks":["twin_silos"]`)
-    _ = ann.put("/rig/route", route_of([
-      late_arrival(leaves),
-      second_night,
-      late_arrival(leaves + day * 2),
-    ]))
-    move_clock(day * 4)
-    wait(3s)
+    steps = late_arrival(first_night)
+      + late_arrival(first_night + day, town_or_silos)
+      + late_arrival(first_night + day * 2)
+    _ = ann.put("/rig/route", route_of(steps))
+    skip(day * 4)
 
     earnings = pages(ann, :earnings, 2)
     payments = earnings.flat_map(page => page)
@@ -995,18 +980,11 @@ test "pages of any size give each line once, though more are written meanwhile" 
   limit: Limit,
 ) with scenarios {
   with_server(() => {
-    (ann, bo) = (sign_up("ann"), sign_up("bo"))
-    leaves = time.parse("2027-03-02T00:25:00Z") else panic("it's a time")
-    for player in [ann, bo] {
-      _ = add_rig(player, "Mule")
-      _ = player.put(
-        "/rig/route",
-        route_of(List.filled_by(8, it => late_arrival(leaves + day * it))),
-      )
-    }
+    (ann, bo) = (trucker("ann"), trucker("bo"))
+    steps = List.filled_by(8, it => late_arrival(first_night + day * it)).flat_map(night => night)
+    for player in [ann, bo] { _ = player.put("/rig/route", route_of(steps)) }
 
-    move_clock(day * days)
-    wait(3s)
+    skip(day * days)
     [whole] = pages(ann, list, 500) else panic("it fits on one page")
     expect whole.size + pages(bo, list, 500)[0].size == stored_rows(list.lines).size
 
