@@ -5,58 +5,13 @@ import time
 import server/access_test { Customer }
 import server/request_search
 import server/scenarios {
-  Reply, TestClient, anonymous, as_user, becomes_true, day, kill, move_clock, start, stored_rows,
-  wait,
+  Reply, TestClient, anonymous, becomes_true, day, kill, move_clock, start, stored_rows, wait,
 }
 import server/two_worlds
-
-fn with_server(scenario: fn()) { scenarios.run(main, scenario) }
-
-fn password_of(name: Str) -> Text { "{name} password" }
-
-// Sends a player's name and password to /join or /login.
-fn send_login(path: Str, name: Str) -> Reply {
-  anonymous().post(path, "name={name}&password={password_of(name).replace(" ", "+")}", :form)
-}
-
-fn sign_up(name: Str) -> TestClient { as_user(name).with_login(send_login("/join", name)) }
-
-fn log_in(name: Str) -> TestClient { as_user(name).with_login(send_login("/login", name)) }
-
-const town_or_silos = `{"rest":{"at":"marrow_city","fallbacks":["twin_silos"]}}`
-const night_in_town = route_of([town_or_silos])
-
-fn add_rig(player: TestClient, name: Str) -> Reply {
-  player.post("/rig", json.object().put("name", name).finish())
-}
-
-// Signs a player up, and names their rig.
-fn trucker(name: Str, rig_name: Str = "Mule") -> TestClient {
-  player = sign_up(name)
-  expect add_rig(player, rig_name).status() == 201
-  player
-}
-
-fn truckers(names: [Str]) -> List<TestClient> { names.map(name => trucker(name)) }
-
-// Four players set out a minute apart for the three spaces in Marrow City. Ann is last.
-fn race_to_town() -> List<TestClient> {
-  players = truckers(["ann", "bo", "cy", "di"])
-  for player in reverse players {
-    _ = player.put("/rig/route", night_in_town)
-    wait(1m)
-  }
-
-  players
-}
-
-fn newest_load() -> Int {
-  board = anonymous().get("/loads")
-  board.int_at("loads.{board.int_at("loads.size") - 1}.id")
-}
-
-fn book(player: TestClient, id: Int) -> Reply {
-  player.post("/rig/loads", json.object().put("id", id).finish())
+import ./scenes/helpers {
+  add_rig, book, book_newest, deliver, fall_far_behind, first_night, game_time, go, laps,
+  late_arrival, leave, log_in, moment, newest_load, night_in_town, pick_up, race_to_town, route_of,
+  send_login, sign_up, skip, skip_to, town_or_silos, trucker, truckers, with_margin, with_server,
 }
 
 fn route_to_haul(id: Int) -> Text {
@@ -95,32 +50,6 @@ test "a name with accents or emoji is shown as it was sent" with scenarios {
     expect ann.get("/standings").text_at("rigs.0.name") == name
     expect ann.get("/rig").text_at("name") == name
   })
-}
-
-// If they leave at 00:25, these steps reach Marrow City at one, when its lot is always full.
-fn late_arrival(leaves: Moment, rest: Str = `{"rest":{"at":"marrow_city"}}`) -> List<Text> {
-  wait_at_silos =
-    `{"rest":{"at":"twin_silos","until":"LEAVES"}}`.replace("LEAVES", time.format(leaves))
-  [go("twin_silos"), wait_at_silos, rest]
-}
-
-// The first such time in a scene.
-const first_night = moment("2027-03-02T00:25:00Z")
-
-fn route_of(steps: [Text]) -> Text { `{"route":[` + steps.join(",") + "]}" }
-
-// The same orders with a margin, which is given as JSON.
-fn with_margin(orders: Str, margin: Str) -> Text { `{"margin":` + margin + "," + orders[1..] }
-
-fn go(place: Str) -> Text { json.object().put("go", place).finish() }
-
-fn pick_up(load: Int) -> Text { json.object().put("pick_up", load).finish() }
-
-fn deliver(load: Int) -> Text { json.object().put("deliver", load).finish() }
-
-// So many trips across the map and back. Each is two steps.
-fn laps(count: Size) -> List<Text> {
-  List.filled_by(2 * count, it => go(if it % 2 == 0 { "port_ansel" } else { "cinder_bay" }))
 }
 
 // The load whose pickup closes last, which a rig can reach from anywhere.
@@ -261,16 +190,6 @@ test "the board keeps up with the clock, at any pace, and never goes back" with 
     wait(10s)
     expect anonymous().get("/loads").text_at("now") == "2027-03-02T09:10:00Z"
   })
-}
-
-fn game_time() -> Text { anonymous().get("/lots").text_at("now") }
-
-fn moment(text: Str) -> Moment { time.parse(text) else panic("it's a time") }
-
-// Moves the clock on, and gives the game time to catch up.
-fn skip(time_away: Duration) {
-  move_clock(time_away)
-  wait(3s)
 }
 
 test "a game that's restarted at a slower pace waits no longer than the clock was set back"
@@ -426,19 +345,6 @@ test "a canceled load costs a fee, and goes back on the board for the others" wi
     expect book(ann, id).text_at("error") == "canceled_before"
     expect book(bo, id).status() == 201
   })
-}
-
-// Books the load that was posted last, and returns its id and when its pickup closes.
-fn book_newest(player: TestClient) -> (Int, Moment) {
-  load = book(player, newest_load())
-  (load.int_at("id"), moment(load.text_at("pickup.closes")))
-}
-
-// Moves the clock to the start of a minute, and gives the game time to get there.
-fn skip_to(minute: Moment) {
-  move_clock(minute - Clock.now() - 1m)
-  wait(1m + 3s)
-  expect time.parse(game_time()) == minute
 }
 
 test "a load that a player has missed goes by itself, for one fee" with scenarios {
@@ -716,17 +622,6 @@ test "a cancellation's fee is dated now, even if the game's own tick hasn't come
   })
 }
 
-// Moves the clock so far that catching up takes more turns than the server plays in one change.
-fn fall_far_behind() {
-  for name in ["ed", "flo", "gus"] {
-    expect trucker(name, "Roamer").put("/rig/route", route_of(laps(20) + [go("juniper")])).status()
-      == 200
-  }
-
-  wait(3s)
-  move_clock(day * 25)
-}
-
 test "an order is refused until the game has caught up, and reads show how far it has got"
     with scenarios {
   order = each(Order.all)
@@ -758,10 +653,6 @@ test "a player who leaves gives back their space and their booked loads" with sc
     expect becomes_true(10s, () => newest_load() == load)
     expect anonymous().get("/lots").int_at("lots.2.free") == 3
   })
-}
-
-fn leave(player: TestClient) -> Reply {
-  player.call("DELETE", "/me", json.object().put("password", password_of(player.name)).finish())
 }
 
 // Ann, Bo and Cy take the three spaces in Marrow City. Di gets there at about 13:20.
