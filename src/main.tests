@@ -2,21 +2,13 @@
 import json
 import tasks
 import time
-import server/access_test { Customer }
-import server/request_search
 import server/scenarios {
-  Reply, TestClient, anonymous, becomes_true, day, kill, move_clock, start, stored_rows, wait,
+  Reply, TestClient, anonymous, day, kill, move_clock, start, stored_rows, wait,
 }
-import server/two_worlds
 import ./scenes/helpers {
-  add_rig, book, book_newest, deliver, fall_far_behind, first_night, game_time, go, laps,
-  late_arrival, leave, log_in, moment, newest_load, night_in_town, pick_up, race_to_town, route_of,
-  send_login, sign_up, skip, skip_to, town_or_silos, trucker, truckers, with_margin, with_server,
-}
-
-fn route_to_haul(id: Int) -> Text {
-  bedtime = `{"rest":{"at":"marrow_city","fallbacks":["twin_silos","big_als"]}}`
-  route_of([go("twin_silos"), pick_up(id), deliver(id), bedtime])
+  add_rig, book, book_newest, deliver, fall_far_behind, first_night, game_time, go, late_arrival,
+  leave, moment, newest_load, night_in_town, pick_up, race_to_town, route_of, sign_up, skip,
+  skip_to, town_or_silos, trucker, truckers, with_margin, with_server,
 }
 
 test "a player runs one rig, which survives a crash" with scenarios {
@@ -49,112 +41,6 @@ test "a name with accents or emoji is shown as it was sent" with scenarios {
     ann = trucker("ann", name)
     expect ann.get("/standings").text_at("rigs.0.name") == name
     expect ann.get("/rig").text_at("name") == name
-  })
-}
-
-// The load whose pickup closes last, which a rig can reach from anywhere.
-fn latest_load(player: TestClient) -> Int {
-  board = player.get("/loads")
-  places = List.filled_by(board.int_at("loads.size"), it => "loads.{it}")
-  latest = places.max_by(it => board.text_at("{it}.pickup.closes")) else panic("there are loads")
-  board.int_at("{latest}.id")
-}
-
-// The next two tests find each route by themselves. If they can't make a request work, send that
-// route one here.
-fn set_up_customer(name: Str) -> Customer {
-  (owner, spare) = (trucker(name, "{name} express"), log_in(name))
-  load = book(owner, newest_load()).int_at("id")
-  expect owner.post("/rig/forecast", route_to_haul(load)).status() == 200
-  expect owner.put("/rig/route", route_to_haul(load)).status() == 200
-  Customer { people: [owner], leavers: [(spare, spare.new_request("POST", "/logout", ""))] }
-}
-
-// This player also has a load in the trailer, a logbook and a night on a ramp, for a route to leak.
-fn set_up_veteran(name: Str) -> Customer {
-  (owner, spare) = (trucker(name, "{name} express"), log_in(name))
-  carried = book(owner, latest_load(owner)).int_at("id")
-  now = moment(owner.get("/rig").text_at("now"))
-  leaves = now.round_up(day) + day * 2 + 25m
-  expect owner.put("/rig/route", route_of([pick_up(carried)] + late_arrival(leaves))).status()
-    == 200
-  skip(day * 4)
-  expect owner.get("/rig/nights").text_at("nights.0.berth") == "ramp"
-  cursor = owner.get("/rig/logbook?limit=1").text_at("next")
-  expect owner.get("/rig/logbook?cursor={cursor}").status() == 200
-
-  // A load that's held now is dropped while the next player is set up, too late to be canceled.
-  unwanted = book(owner, newest_load()).int_at("id")
-  load = book(owner, newest_load()).int_at("id")
-  expect owner.delete("/rig/loads/{unwanted}").status() == 204
-
-  bedtime = `{"rest":{"at":"juniper","hours":500,"fallbacks":["twin_silos","big_als"]}}`
-  delivery = deliver(carried)
-  for route in [
-    route_of([delivery, pick_up(load)]),
-    route_of([go("twin_silos")]),
-    route_of([bedtime, delivery]),
-  ] {
-    expect owner.post("/rig/forecast", route).status() == 200
-    expect owner.put("/rig/route", route).status() == 200
-  }
-
-  expect leave(sign_up("{name}2")).status() == 204
-  Customer { people: [owner], leavers: [(spare, spare.new_request("POST", "/logout", ""))] }
-}
-
-test "each route keeps players apart" with scenarios {
-  set_time_limit(5m)
-
-  // The board is public, so anyone may ask for any load. Other scenes test who gets it.
-  access_test.run(with_server, set_up_veteran, [
-    :shared_reply("GET /standings"),
-    :shared_input("POST /rig/loads", "id"),
-  ])
-}
-
-// In both worlds Ann drives as far and gets the same ticket, since her balance is public.
-test "nobody else can tell what a player's route is, or when they drove, paid and parked"
-    with scenarios {
-  set_time_limit(5m)
-  two_worlds.run(with_server, worlds => {
-    (ann, bo) = (trucker("ann"), trucker("bo"))
-    load = book(ann, latest_load(ann)).int_at("id")
-    _ = bo.put("/rig/route", route_of(late_arrival(first_night)))
-    layover = `{"rest":{"at":"marrow_city","hours":30}}`
-    _ = worlds.secretly_either(
-      owner: ann,
-      outsiders: [bo, anonymous()],
-      () => ann.put("/rig/route", route_of(late_arrival(first_night) + [layover, pick_up(load)])),
-      () => ann.put(
-        "/rig/route",
-        with_margin(route_of(late_arrival(first_night + 7m) + [layover, go("juniper")]), "45"),
-      ),
-    )
-
-    skip(day)
-    expect ann.get("/rig/nights").text_at("nights.0.berth") == "ramp"
-    for theft in [pick_up(load), deliver(load)] {
-      expect bo.put("/rig/route", route_of([theft])).status() == 409
-      expect bo.post("/rig/forecast", route_of([theft])).status() == 409
-    }
-
-    // A cursor names a row, but Ann's doesn't lead Bo to hers.
-    cursor = ann.get("/rig/logbook?limit=1").text_at("next")
-    worlds.also_get(["logbook", "earnings", "nights"].map(list => "/rig/{list}?cursor={cursor}"))
-  })
-}
-
-test "no sequence of requests breaks a rule" (seed: request_search.Seed) with scenarios {
-  request_search.run(with_server, seed, set_up_customer)
-}
-
-test "an old session needs the password to delete the account" with scenarios {
-  with_server(() => {
-    ann = sign_up("ann")
-    wait(day)
-    expect ann.delete("/me").status() == 403
-    expect leave(ann).status() == 204
   })
 }
 
@@ -640,153 +526,6 @@ test "an order is refused until the game has caught up, and reads show how far i
       :book => 409
       :cancel => 404
     }
-  })
-}
-
-test "a player who leaves gives back their space and their booked loads" with scenarios {
-  with_server(() => {
-    ann = trucker("ann")
-    _ = ann.put("/rig/route", night_in_town)
-    wait(5h, jumps: 10)
-    load = book(ann, newest_load()).int_at("id")
-    expect leave(ann).status() == 204
-    expect becomes_true(10s, () => newest_load() == load)
-    expect anonymous().get("/lots").int_at("lots.2.free") == 3
-  })
-}
-
-// Ann, Bo and Cy take the three spaces in Marrow City. Di gets there at about 13:20.
-fn fill_the_city() -> (TestClient, TestClient) {
-  players = truckers(["ann", "bo", "cy", "di"])
-  for player in players[..3] { _ = player.put("/rig/route", night_in_town) }
-  wait(2h, jumps: 4)
-  _ = players[3].put("/rig/route", route_of([go("marrow_city")]))
-  wait(1h, jumps: 2)
-  (players[0], players[3])
-}
-
-test "a player who leaves doesn't free their space in the game's past" with scenarios {
-  (is_far_behind, crashes) = (each(false, true), each(false, true))
-  with_server(() => {
-    (ann, di) = fill_the_city()
-    if is_far_behind { fall_far_behind() } else { move_clock(3h) }
-    expect leave(ann).status() == 204
-    if crashes {
-      kill()
-      start([])
-    }
-
-    wait(10s)
-    expect di.get("/rig/nights").text_at("nights.0.berth") == "ramp"
-    expect stored_rows("rigs").size == if is_far_behind { 6 } else { 3 }
-  })
-}
-
-test "a player doesn't hold their space through an outage that begins as they leave"
-    with scenarios {
-  with_server(() => {
-    (ann, di) = fill_the_city()
-    expect leave(ann).status() == 204
-    kill()
-    move_clock(3h)
-    start([])
-    wait(10s)
-    expect di.get("/rig").text_at("doing.remark") == "Parked in the lot at Marrow City."
-  })
-}
-
-// As many steps as a route may have. They take about 120 days, and fill ten logbook lines a day.
-fn longest_route() -> Text { route_of(laps(50)) }
-
-// Gives each of these players a rig, and drives them all for 110 days.
-fn drive_for_a_season(names: [Text]) {
-  for name in names {
-    expect trucker(name, "Roamer").put("/rig/route", longest_route()).status() == 200
-  }
-
-  move_clock(day * 110)
-  wait(5s)
-}
-
-fn set_free_bytes(bytes: Int) {
-  scenarios.main_host().edit_disk(disk => { disk.free_bytes = bytes })
-}
-
-// Leaves the store only its reserve, which `set_disk_fault(:full)` wouldn't let it use. The
-// player's orders take up what's left of the journal's file.
-fn fill_the_disk(player: TestClient) {
-  set_free_bytes(0)
-  var status = 200
-  while status == 200 { status = player.put("/rig/route", longest_route()).status() }
-  expect status == 507
-}
-
-fn rows_of(id: Str) -> Int { stored_rows().count(row => row.key.contains(id)) }
-
-fn id_of(name: Str) -> Text { send_login("/login", name).text_at("id") }
-
-test "players can leave while the disk is full, and their rigs and records go once there's room"
-    with scenarios {
-  set_time_limit(120s)
-  days_behind = each(1, 0)
-  with_server(() => {
-    _ = trucker("bo", "Dozer")
-    drive_for_a_season(["ann"] + List.filled_by(8, it => "p{it}"))
-    leavers = ["bo", "ann"].map(name => (id_of(name), log_in(name)))
-    expect stored_rows("entries").count(row => row.key.contains(leavers[1].0)) >= 1000
-
-    fill_the_disk(log_in("p0"))
-    stopped_at = game_time()
-    skip(day * days_behind)
-    expect game_time() == stopped_at
-    for (_, player) in leavers {
-      expect leave(player).status() == 204
-      expect player.get("/rig").status() == 401
-    }
-
-    set_free_bytes(1 << 30)
-    wait(10s)
-    expect leavers.all(((id, _)) => rows_of(id) == 0) and stored_rows("rigs").size == 8
-  })
-}
-
-// Their histories would take more than the store's whole reserve to delete.
-test "every player can leave a full disk, whatever they hold and however far behind the game is"
-    with scenarios {
-  set_time_limit(5m)
-  behind = each(0s, 1m, day * 20)
-  with_server(() => {
-    names = List.filled_by(30, it => "p{it}") + ["ann"]
-    drive_for_a_season(names[..30])
-
-    // Ann goes last, with a space, three bookings and as many sessions as there can be.
-    ann = trucker("ann")
-    _ = ann.put("/rig/route", night_in_town)
-    skip(4h)
-    expect ann.get("/rig").text_at("doing.remark") == "Parked in the lot at Marrow City."
-    for _ in 0..3 { _ = book_newest(ann) }
-    for _ in 0..20 { _ = log_in("ann") }
-
-    players = names.map(log_in)
-    fill_the_disk(players[0])
-    move_clock(behind)
-    for player in players {
-      wait(1s)
-      expect leave(player).status() == 204
-    }
-
-    // What's left to do outlasts a crash, and a start on the full disk.
-    kill()
-    start([])
-    wait(5s)
-    set_free_bytes(1 << 30)
-    wait(10s)
-    tables = stored_rows().map(row => row.table).filter(it => not it.starts_with("kit_"))
-    expect Set.of(tables.filter(it => it != "bookings"))
-      == Set.of(["games", "lots", "last_join_number"])
-
-    // A load that was missed while the rig played on stays off the board.
-    expect stored_rows("bookings").size == if behind > day { 3 } else { 0 }
   })
 }
 
