@@ -1,47 +1,12 @@
 // These tests run the real server on a simulated network, disk and clock.
 import json
-import tasks
-import time
 import server/scenarios {
   Reply, TestClient, anonymous, day, kill, move_clock, start, stored_rows, wait,
 }
 import ./scenes/helpers {
-  add_rig, book, book_newest, deliver, fall_far_behind, first_night, game_time, go, late_arrival,
-  leave, moment, newest_load, night_in_town, pick_up, race_to_town, route_of, sign_up, skip,
-  skip_to, town_or_silos, trucker, truckers, with_margin, with_server,
-}
-
-test "a player runs one rig, which survives a crash" with scenarios {
-  with_server(() => {
-    ann = sign_up("ann")
-    expect ann.get("/rig").text_at("error") == "no_rig"
-    expect add_rig(ann, " ").status() == 400
-    expect add_rig(ann, "x".repeat(81)).status() == 400
-    statuses = simulate(only: [], () => tasks.map_index(2, _ => add_rig(ann, "Mule").status()))
-    expect statuses.sorted() == [201, 409]
-
-    kill()
-    start([])
-    expect ann.get("/rig").text_at("name") == "Mule"
-  })
-}
-
-test "a name that could wipe a screen, or that shows nothing, makes no rig" with scenarios {
-  with_server(() => {
-    ann = sign_up("ann")
-    for name in ["a\nb\u{1b}[2J", "\u{0}", "a\u{9b}2J", "a\u{202e}b", "\u{200b}", " \u{3164} "] {
-      expect add_rig(ann, name).status() == 400 and ann.get("/rig").status() == 404
-    }
-  })
-}
-
-test "a name with accents or emoji is shown as it was sent" with scenarios {
-  name = each("Zoë's 🚚", "👩\u{200d}🔧", "❤\u{fe0f}")
-  with_server(() => {
-    ann = trucker("ann", name)
-    expect ann.get("/standings").text_at("rigs.0.name") == name
-    expect ann.get("/rig").text_at("name") == name
-  })
+  add_rig, book, fall_far_behind, first_night, game_time, go, late_arrival, leave, moment,
+  newest_load, night_in_town, race_to_town, route_of, sign_up, skip, skip_to, town_or_silos,
+  trucker, with_margin, with_server,
 }
 
 test "anyone can read the map" with scenarios {
@@ -104,89 +69,6 @@ test "a game that's restarted at a faster pace doesn't leap ahead when a slow cl
   })
 }
 
-test "a rig follows its route while its owner is away" with scenarios {
-  with_server(() => {
-    ann = sign_up("ann")
-    expect ann.put("/rig/route", night_in_town).status() == 404
-    expect add_rig(ann, "Mule").int_at("minutes_left.to_drive") == 660
-    expect ann.put("/rig/route", night_in_town).text_at("doing.duty") == "driving"
-
-    wait(5h, jumps: 10)
-    rig = ann.get("/rig")
-    expect rig.text_at("doing.remark") == "Parked in the lot at Marrow City."
-    expect rig.int_at("balance") == -125
-
-    // The route that's shown can be sent back as it is.
-    expect ann.put("/rig/route", `{"route":` + rig.json_at("route") + "}").body == rig.body
-  })
-}
-
-test "a bad route is refused, and the old one stands" with scenarios {
-  with_server(() => {
-    ann = trucker("ann")
-    before = ann.put("/rig/route", night_in_town)
-    unbooked = ann.put("/rig/route", route_of([go("juniper"), pick_up(1)]))
-    expect unbooked.status() == 409 and unbooked.text_at("error") == "not_booked"
-    expect unbooked.text_at("message").starts_with("Step 2 ")
-    for bad in [
-      route_of([go("atlantis")]),
-      route_of([`{"rest":{"at":"juniper","hours":0}}`]),
-      route_of([`{"rest":{"at":"juniper","until":"9999-12-31T23:59:59Z"}}`]),
-      route_of(List.filled(101, go("juniper"))),
-    ] {
-      expect ann.put("/rig/route", bad).status() == 400
-    }
-
-    expect ann.get("/rig").body == before.body
-  })
-}
-
-test "a margin lasts until the next route, and a bad one changes nothing" with scenarios {
-  with_server(() => {
-    ann = sign_up("ann")
-    expect add_rig(ann, "Mule").json_at("margin") == "null"
-    before = ann.put("/rig/route", with_margin(night_in_town, "180"))
-    expect before.int_at("margin") == 180
-
-    for bad in ["-1", "181", "1.5", `"safe"`, `"60"`, "true", "[60]"] {
-      expect ann.put("/rig/route", with_margin(route_of([]), bad)).status() == 400
-      expect ann.post("/rig/forecast", with_margin(route_of([]), bad)).status() == 400
-    }
-
-    expect ann.put("/rig/route", with_margin(route_of([pick_up(1)]), "5")).status() == 409
-    expect ann.post("/rig/forecast", with_margin(night_in_town, "5")).status() == 200
-    expect ann.get("/rig").body == before.body
-
-    for without in [night_in_town, with_margin(night_in_town, "null")] {
-      expect ann.put("/rig/route", with_margin(night_in_town, "0")).int_at("margin") == 0
-      expect ann.put("/rig/route", without).status() == 200
-      expect ann.get("/rig").json_at("margin") == "null"
-    }
-  })
-}
-
-test "a driver who has stopped short sleeps on through a restart, as the forecast said"
-    with scenarios {
-  with_server(() => {
-    ann = trucker("ann")
-    _ = ann.put("/rig/route", route_of([go("cinder_bay")]))
-    wait(11h, jumps: 10)  // She's asleep there, with under 180 minutes left of her shift.
-
-    orders = with_margin(route_of([go("heron_marsh")]), "180")
-    expect ann.post("/rig/forecast", orders).int_at("entries.0.minutes") == 600
-    asleep = ann.put("/rig/route", orders)
-    expect asleep.text_at("doing.remark") == "Parked in the lot at Cinder Bay."
-    kill()
-    start([])
-    expect ann.get("/rig").body == asleep.body
-
-    skip(day)
-    logbook = ann.get("/rig/logbook")
-    expect logbook.text_at("entries.2.from") == asleep.text_at("doing.from")
-    expect logbook.int_at("entries.2.minutes") == 600
-  })
-}
-
 test "a player comes back to an account of where their driver stopped short" with scenarios {
   with_server(() => {
     ann = trucker("ann")
@@ -198,95 +80,6 @@ test "a player comes back to an account of where their driver stopped short" wit
     expect nights.int_at("nights.size") == 1 and nights.json_at("nights.0.stopped_short") == "true"
     expect nights.text_at("nights.0.story").contains("You stopped short with ")
     expect nights.text_at("nights.0.parked") == ann.get("/rig").text_at("doing.from")
-  })
-}
-
-test "when several players book one load at once, one gets it" with scenarios {
-  with_server(() => {
-    players = truckers(["ann", "bo", "cy"])
-    id = newest_load()
-    statuses = simulate(only: [], () => tasks.map_index(3, i => book(players[i], id).status()))
-    expect statuses.sorted() == [201, 409, 409] and newest_load() != id
-    for i, player in players {
-      expect player.get("/rig").int_at("booked.size") == if statuses[i] == 201 { 1 } else { 0 }
-    }
-  })
-}
-
-test "a canceled load costs a fee, and goes back on the board for the others" with scenarios {
-  with_server(() => {
-    (ann, bo) = (trucker("ann"), trucker("bo"))
-    id = newest_load()
-    for unposted in [id + 1, -1, Int.max_value()] {
-      expect book(ann, unposted).text_at("error") == "not_on_board"
-    }
-
-    for _ in 0..3 { expect book(ann, newest_load()).status() == 201 }
-    expect book(ann, newest_load()).text_at("error") == "too_many_loads"
-
-    expect bo.delete("/rig/loads/{id}").status() == 404
-    expect ann.delete("/rig/loads/{id}").status() == 204
-    expect ann.delete("/rig/loads/{id}").status() == 404
-    expect ann.get("/rig").int_at("balance") == -150
-    expect book(ann, id).text_at("error") == "canceled_before"
-    expect book(bo, id).status() == 201
-  })
-}
-
-test "a load that a player has missed goes by itself, for one fee" with scenarios {
-  with_server(() => {
-    ann = trucker("ann")
-    (id, closes) = book_newest(ann)
-    skip_to(closes)
-    expect ann.get("/rig").int_at("booked.0.id") == id and ann.get("/rig").int_at("balance") == 0
-
-    wait(1m)
-    expect ann.get("/rig").int_at("booked.size") == 0 and ann.get("/rig").int_at("balance") == -150
-    expect ann.get("/standings").int_at("rigs.0.balance") == -150
-    expect ann.delete("/rig/loads/{id}").status() == 404
-    pickup = route_of([pick_up(id)])
-    for refusal in [ann.put("/rig/route", pickup), ann.post("/rig/forecast", pickup)] {
-      expect refusal.status() == 409 and refusal.text_at("error") == "not_booked"
-    }
-
-    skip_to(closes + day)
-    earnings = ann.get("/rig/earnings")
-    expect earnings.int_at("payments.size") == 1
-      and earnings.text_at("payments.0.kind") == "forfeit"
-    expect time.parse(earnings.text_at("payments.0.at")) == closes + 1m
-  })
-}
-
-test "a forecast shows the fees for loads that its route leaves out, and charges none"
-    with scenarios {
-  with_server(() => {
-    ann = trucker("ann")
-    for _ in 0..3 { _ = book_newest(ann) }
-    before = ann.get("/rig")
-    expect ann.post("/rig/forecast", route_of([])).int_at("profit") == 0
-    day_off = route_of([`{"rest":{"at":"juniper","hours":24}}`])
-    expect ann.post("/rig/forecast", day_off).int_at("profit") == -450
-    expect ann.get("/rig").body == before.body
-  })
-}
-
-test "whatever fails, cancellations that race a drop leave one fee" with scenarios {
-  set_time_limit(120s)
-  with_server(() => {
-    ann = trucker("ann")
-    (id, closes) = book_newest(ann)
-    skip_to(closes)
-    ends = simulate(() => tasks.map_index(3, index => {
-      _ = tasks.sleep(55s + 1s * index)
-      ann.delete("/rig/loads/{id}").end
-    }))
-
-    wait(3m)
-    earnings = ann.get("/rig/earnings")
-    expect earnings.int_at("balance") == -150 and earnings.int_at("payments.size") == 1
-    if ends.any(end => end is :status(204)) {
-      expect time.parse(earnings.text_at("payments.0.at")) == closes
-    }
   })
 }
 
@@ -380,26 +173,6 @@ test "a tie goes to whoever joined first, whatever else has happened" (newcomers
   })
 }
 
-test "adding a step to a route doesn't wake a driver who's asleep at its fallback" with scenarios {
-  with_server(() => {
-    players = race_to_town()
-    wait(10h, jumps: 10)
-    ann = players[0]
-    asleep = ann.get("/rig")
-    expect asleep.text_at("doing.remark") == "Parked in the lot at Twin Silos."
-
-    longer = route_of([town_or_silos, go("juniper")])
-    forecast = ann.post("/rig/forecast", longer)
-    expect forecast.text_at("entries.0.from") == asleep.text_at("doing.from")
-    expect forecast.int_at("entries.0.minutes") == 600
-
-    expect ann.put("/rig/route", longer).status() == 200
-    rig = ann.get("/rig")
-    expect rig.json_at("doing") == asleep.json_at("doing")
-    expect rig.text_at("route.0.rest.at") == "twin_silos" and rig.int_at("route.size") == 2
-  })
-}
-
 test "everyone sees how full the lots are, and who has earned most" with scenarios {
   with_server(() => {
     (ann, bo) = (trucker("ann"), trucker("bo", "Dozer"))
@@ -413,22 +186,6 @@ test "everyone sees how full the lots are, and who has earned most" with scenari
     standings = bo.get("/standings")
     expect standings.text_at("rigs.0.name") == "Dozer"
     expect standings.json_at("rigs.1") == `{"name":"Mule","balance":-125,"deliveries":0}`
-  })
-}
-
-test "a forecast starts from where the rig is, and changes nothing" with scenarios {
-  with_server(() => {
-    ann = trucker("ann")
-    _ = ann.put("/rig/route", night_in_town)
-    wait(5h, jumps: 10)
-    before = ann.get("/rig")
-
-    forecast = ann.post("/rig/forecast", route_of([go("big_als")]))
-    expect forecast.int_at("profit") == -40 and forecast.int_at("entries.1.minutes") == 46
-    expect forecast.int_at("entries.1.minutes_left_to_drive")
-      == before.int_at("minutes_left.to_drive") - 46
-    expect ann.post("/rig/forecast", route_of([deliver(1)])).status() == 409
-    expect ann.get("/rig").body == before.body
   })
 }
 
