@@ -1,3 +1,5 @@
+import ../api/words
+
 test "a rig that runs out of time stops, pays for one tow, sleeps and goes on" {
   var trip = Trip {}
   trip.follow(there_and_back)
@@ -20,6 +22,15 @@ test "a driver with a minute left sets off for the fallback, and is towed back" 
   trip.run_until(tuesday(0))
   expect trip.money() == [(monday(22), -755)] and trip.payments().has((:recovery(1), -755))
   expect trip.rig.log.activity == :parked(:marrow_city, :yard)
+}
+
+test "the story of a search that ends in a tow says where the wrecker left the rig" {
+  var trip = rest_after_loading(monday(21, 59), city_or_silos)
+  trip.filled_at = monday(19, 5)
+  trip.run_until(tuesday(0))
+  expect words.night(trip.only_night())
+    == "You tried the lot at Marrow City at 21:59, and its last space had gone 2 h 54 min earlier. "
+      + "Your time ran out before you found a space, and at 23:31 a wrecker left you at Marrow City."
 }
 
 test "a driver who has to go from a dock to their rest with no time left is recovered there" {

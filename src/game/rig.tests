@@ -4,11 +4,12 @@ import ../fixtures { lumber }
 import ./clock { day, hour }
 import ./forecast { Forecast }
 
-// One rig on its own, with the usual delays. Each lot has one space, or none if it's listed as
-// full.
+// One rig on its own, with the usual delays. Each lot has one space. If the lot is listed as
+// `full`, that space went at `filled_at`.
 data Trip {
   rig: Rig = Rig("Mule", 0),
   full: List<Place> = [],
+  filled_at: Minute = 0,
   turn: Turn = Turn { now: 0, luck: none, lot: Lot(1) },
 }
 
@@ -16,6 +17,7 @@ fn Trip.move_to(edit self, now: Minute) {
   @turn.now = now
   if @rig.log.activity is not :parked(_, :lot) {
     @turn.lot = Lot(1)
+    @turn.lot.pass_time(@filled_at)
     if @full.has(@rig.place()) { _ = @turn.lot.admit(:rig) }
   }
 }

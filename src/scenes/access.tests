@@ -5,21 +5,13 @@ import server/request_search
 import server/scenarios { TestClient, anonymous, day }
 import server/two_worlds
 import ./helpers {
-  book, deliver, first_night, go, late_arrival, leave, log_in, moment, newest_load, pick_up,
-  route_of, sign_up, skip, trucker, with_margin, with_server,
+  book, deliver, first_night, go, late_arrival, latest_load, leave, log_in, moment, newest_load,
+  pick_up, route_of, sign_up, skip, trucker, with_margin, with_server,
 }
 
 fn route_to_haul(id: Int) -> Text {
   bedtime = `{"rest":{"at":"marrow_city","fallbacks":["twin_silos","big_als"]}}`
   route_of([go("twin_silos"), pick_up(id), deliver(id), bedtime])
-}
-
-// The load whose pickup closes last, which a rig can reach from anywhere.
-fn latest_load(player: TestClient) -> Int {
-  board = player.get("/loads")
-  places = List.filled_by(board.int_at("loads.size"), it => "loads.{it}")
-  latest = places.max_by(it => board.text_at("{it}.pickup.closes")) else panic("there are loads")
-  board.int_at("{latest}.id")
 }
 
 // The search and the test of access find each route by themselves. If one can't make a request

@@ -68,6 +68,14 @@ pub fn newest_load() -> Int {
   board.int_at("loads.{board.int_at("loads.size") - 1}.id")
 }
 
+// The load whose pickup closes last, which a rig can reach from anywhere.
+pub fn latest_load(player: TestClient) -> Int {
+  board = player.get("/loads")
+  places = List.filled_by(board.int_at("loads.size"), it => "loads.{it}")
+  latest = places.max_by(it => board.text_at("{it}.pickup.closes")) else panic("there are loads")
+  board.int_at("{latest}.id")
+}
+
 pub fn book(player: TestClient, id: Int) -> Reply {
   player.post("/rig/loads", json.object().put("id", id).finish())
 }

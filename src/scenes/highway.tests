@@ -1,7 +1,8 @@
 // What all the players share: the map, the standings and the lots, and who wins a tie for a space.
 import server/scenarios { TestClient, anonymous, kill, move_clock, start, wait }
 import ./helpers {
-  add_rig, go, leave, moment, night_in_town, route_of, sign_up, skip_to, trucker, with_server,
+  add_rig, book, go, leave, moment, newest_load, night_in_town, route_of, sign_up, skip_to, trucker,
+  with_server,
 }
 
 test "anyone can read the map" with scenarios {
@@ -30,6 +31,19 @@ test "everyone sees how full the lots are, and who has earned most" with scenari
     standings = bo.get("/standings")
     expect standings.text_at("rigs.0.name") == "Dozer"
     expect standings.json_at("rigs.1") == `{"name":"Mule","balance":-125,"deliveries":0}`
+  })
+}
+
+test "the standings list the hundred richest rigs, and only to players" with scenarios {
+  with_server(() => {
+    ann = trucker("ann", "Debtor")
+    for number in 0..100 { _ = trucker("p{number}") }
+    expect ann.delete("/rig/loads/{book(ann, newest_load()).int_at("id")}").status() == 204
+    expect ann.get("/rig").int_at("balance") == -150
+
+    standings = ann.get("/standings")
+    expect standings.int_at("rigs.size") == 100 and not standings.contains("Debtor")
+    expect anonymous().get("/standings").status() == 401
   })
 }
 

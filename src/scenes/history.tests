@@ -1,9 +1,9 @@
 // What a player comes back to, and how they page through it.
 import json
-import server/scenarios { TestClient, day, kill, move_clock, start, stored_rows, wait }
+import server/scenarios { Reply, TestClient, day, kill, move_clock, start, stored_rows, wait }
 import ./helpers {
-  first_night, go, late_arrival, race_to_town, route_of, skip, town_or_silos, trucker, with_margin,
-  with_server,
+  first_night, go, laps, late_arrival, race_to_town, route_of, skip, town_or_silos, trucker,
+  with_margin, with_server,
 }
 
 test "the fourth rig into a lot of three comes back to its logbook, its bills and the story"
@@ -55,15 +55,17 @@ table Records | lines: Str {
   nights      | "nights"
 }
 
+fn lines_in(page: Reply, list: Records) -> List<Text> {
+  List.filled_by(page.int_at("{list.lines}.size"), it => page.json_at("{list.lines}.{it}"))
+}
+
 // Follows each reply's `next` to the end of a list, and returns each page's lines. The game goes on
 // for `pause` between pages.
 fn pages(player: TestClient, list: Records, limit: Int, pause: Duration = 0s) -> List<List<Text>> {
   var found = List<List<Text>>(), cursor = ""
   loop {
     reply = player.get("/rig/{list.name}?limit={limit}&cursor={cursor}")
-    found.push(
-      List.filled_by(reply.int_at("{list.lines}.size"), it => reply.json_at("{list.lines}.{it}"))
-    )
+    found.push(lines_in(reply, list))
     expect found.size <= 50
     cursor = json.parse(reply.body).at("next").opt_text() else return found
     skip(pause)
@@ -104,6 +106,20 @@ test "a player can page through all of their records, newest first" with scenari
     entries = pages(ann, :logbook, 2).flat_map(page => page)
     expect [ann.get("/rig").text_at("doing.from")] + texts_at(entries, "from")
       == texts_at(entries, "to") + ["2027-03-01T09:00:00Z"]
+  })
+}
+
+test "a page has 50 lines, unless it's asked for with a limit from 1 to 500" with scenarios {
+  with_server(() => {
+    ann = trucker("ann")
+    _ = ann.put("/rig/route", route_of(laps(3)))
+    skip(day * 14)
+    [whole] = pages(ann, :logbook, 500) else panic("it fits on one page")
+    expect 50 < whole.size < 500 and whole.size == stored_rows("entries").size
+
+    first = ann.get("/rig/logbook")
+    expect lines_in(first, :logbook) == whole[..50] and not first.text_at("next").is_empty()
+    for limit in [0, 501] { expect ann.get("/rig/logbook?limit={limit}").status() == 400 }
   })
 }
 

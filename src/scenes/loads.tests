@@ -3,7 +3,8 @@ import tasks
 import time
 import server/scenarios { day, wait }
 import ./helpers {
-  book, book_newest, newest_load, pick_up, route_of, skip_to, trucker, truckers, with_server,
+  book, book_newest, latest_load, newest_load, pick_up, route_of, skip, skip_to, trucker, truckers,
+  with_server,
 }
 
 test "when several players book one load at once, one gets it" with scenarios {
@@ -35,6 +36,21 @@ test "a canceled load costs a fee, and goes back on the board for the others" wi
     expect ann.get("/rig").int_at("balance") == -150
     expect book(ann, id).text_at("error") == "canceled_before"
     expect book(bo, id).status() == 201
+  })
+}
+
+test "a load that's in the trailer can't be canceled" with scenarios {
+  with_server(() => {
+    ann = trucker("ann")
+    id = book(ann, latest_load(ann)).int_at("id")
+    _ = ann.put("/rig/route", route_of([pick_up(id)]))
+    skip(day * 2)
+    before = ann.get("/rig")
+    expect before.int_at("trailer.id") == id
+
+    refusal = ann.delete("/rig/loads/{id}")
+    expect refusal.status() == 404 and refusal.text_at("error") == "not_booked"
+    expect ann.get("/rig").body == before.body and not ann.get("/rig/earnings").contains("forfeit")
   })
 }
 

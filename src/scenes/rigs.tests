@@ -1,9 +1,9 @@
 // Naming a rig, sending it routes and margins, and asking for forecasts.
 import tasks
-import server/scenarios { day, kill, start, wait }
+import server/scenarios { TestClient, day, kill, start, wait }
 import ./helpers {
-  add_rig, deliver, go, night_in_town, pick_up, race_to_town, route_of, sign_up, skip,
-  town_or_silos, trucker, with_margin, with_server,
+  add_rig, book, deliver, go, log_in, moment, newest_load, night_in_town, pick_up, race_to_town,
+  route_of, sign_up, skip, skip_to, town_or_silos, trucker, with_margin, with_server,
 }
 
 test "a player runs one rig, which survives a crash" with scenarios {
@@ -53,6 +53,20 @@ test "a rig follows its route while its owner is away" with scenarios {
 
     // The route that's shown can be sent back as it is.
     expect ann.put("/rig/route", `{"route":` + rig.json_at("route") + "}").body == rig.body
+  })
+}
+
+test "a rig goes on with its route after its owner logs out" with scenarios {
+  with_server(() => {
+    ann = trucker("ann")
+    expect ann.put("/rig/route", night_in_town).status() == 200
+    expect ann.post("/logout", "").status() == 204
+    expect ann.get("/rig").status() == 401
+
+    skip(day * 3)
+    logbook = log_in("ann").get("/rig/logbook")
+    expect logbook.text_at("entries.0.remark") == "Parked in the lot at Marrow City."
+    expect logbook.int_at("entries.0.minutes") == 600 and logbook.int_at("entries.size") == 3
   })
 }
 
@@ -155,5 +169,56 @@ test "a forecast starts from where the rig is, and changes nothing" with scenari
       == before.int_at("minutes_left.to_drive") - 46
     expect ann.post("/rig/forecast", route_of([deliver(1)])).status() == 409
     expect ann.get("/rig").body == before.body
+  })
+}
+
+// A fresh rig, on Monday 8 March at 00:00.
+fn trucker_at_midnight() -> TestClient {
+  skip_to(moment("2027-03-08T00:00:00Z"))
+  trucker("ann")
+}
+
+test "a forecast rounds the end of a rest up to a whole minute" with scenarios {
+  with_server(() => {
+    nap = `{"rest":{"at":"twin_silos","hours":1,"until":"2027-03-08T03:00:01Z"}}`
+    forecast = trucker_at_midnight().post("/rig/forecast", route_of([nap, go("marrow_city")]))
+    expect forecast.text_at("entries.1.remark") == "Parked in the lot at Twin Silos."
+    expect forecast.text_at("entries.1.from") == "2027-03-08T01:30:00Z"
+    expect forecast.text_at("entries.1.to") == "2027-03-08T03:01:00Z"
+    expect forecast.text_at("entries.2.place") == "marrow_city"
+    expect forecast.text_at("entries.2.to") == "2027-03-08T03:36:00Z"
+    expect forecast.int_at("profit") == -125
+  })
+}
+
+test "a forecast shows a recovery as work, and what it costs" with scenarios {
+  with_server(() => {
+    too_far = route_of([go("port_ansel"), go("marrow_city")])
+    forecast = trucker_at_midnight().post("/rig/forecast", too_far)
+    expect ["from", "to", "duty", "remark"].map(field => forecast.text_at("entries.9.{field}")) == [
+      "2027-03-08T11:00:00Z",
+      "2027-03-08T12:51:00Z",
+      "working",
+      "Out of time, and being recovered to the yard at Twin Silos.",
+    ]
+    expect forecast.text_at("payments.1.at") == "2027-03-08T11:00:00Z"
+    expect forecast.int_at("payments.1.amount") == -855
+    expect forecast.text_at("payments.1.remark") == "Recovery, with a 21-mile tow to Twin Silos."
+    expect forecast.int_at("profit") == -1539
+  })
+}
+
+test "a forecast that's refused says which step is at fault, and why" with scenarios {
+  with_server(() => {
+    ann = trucker("ann")
+    twice = `{"rest":{"at":"big_als","fallbacks":["twin_silos","big_als"]}}`
+    repeated = ann.post("/rig/forecast", route_of([go("juniper"), twice]))
+    expect repeated.status() == 400 and repeated.text_at("error") == "repeated_lot"
+    expect repeated.text_at("message") == "Step 2 lists a lot twice."
+
+    pickups = List.filled_by(2, _ => pick_up(book(ann, newest_load()).int_at("id")))
+    overloaded = ann.post("/rig/forecast", route_of(pickups))
+    expect overloaded.status() == 409 and overloaded.text_at("error") == "trailer_full"
+    expect overloaded.text_at("message") == "Step 2 picks up a load with a full trailer."
   })
 }
