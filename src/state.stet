@@ -8,7 +8,7 @@ import ./game/logbook { Entry }
 import ./game/lot { Lot }
 import ./game/luck { Luck }
 import ./game/records { Night, Payment }
-import ./game/rig { Rig }
+import ./game/rig { Rig, TurnRank }
 
 // `minute` is how far the game has been played, which trails the clock after an outage.
 pub data Game { luck: Luck, clock: GameClock, minute: Minute, next_tick: Moment }
@@ -22,7 +22,7 @@ pub GameIndexes is store.Indexes<Int, Game> {
 }
 
 pub data RigIndexes {
-  next_turn: store.Index<(Minute, Int, Minute, Int)>,
+  next_turn: store.Index<TurnRank>,
   space: store.Index<Text>,
   load: store.Index<LoadId>,
   balance: store.Index<Dollars>,
@@ -30,7 +30,7 @@ pub data RigIndexes {
 
 pub RigIndexes is store.Indexes<Text, Rig> {
   fn add_keys(edit self, _owner: Text, rig: Rig) {
-    if rig.next_turn() is some(order) { @next_turn.add(order) }
+    if rig.next_turn() is some(next) { @next_turn.add(next.rank()) }
     if rig.log.activity is :parked(place, :lot) { @space.add(place.name) }
     for id in rig.load_ids() { @load.add_unique(id) }
     @balance.add(rig.balance)
@@ -207,7 +207,7 @@ fn all_orders(before: State, after: State, is_allowed: fn(Text) -> Bool) -> Bool
 }
 
 pub fn was_due(rig: Rig?, minute: Minute) -> Bool {
-  rig is some(was) and was.next_turn() is some((due, _, _, _)) and due <= minute
+  rig is some(was) and was.next_turn() is some(next) and next.minute <= minute
 }
 
 fn was_given_back(before: State, after: State, user: Str, id: LoadId) -> Bool {

@@ -99,7 +99,7 @@ test "the game can't go on past a turn, or with a missed load still booked" {
     order(edit before, "ann", [:go(:twin_silos)])
   }
 
-  expect rig_of(before, "ann").next_turn() is some((90, _, _, _))
+  expect rig_of(before, "ann").next_turn()?.minute == 90
   minute = each(90, 91)
   broken =
     rule_broken_from(before, "", minute, state => state.set_game(Game { ..state.game(), minute }))

@@ -54,7 +54,7 @@ fn advance(edit state: State, now: Moment, most_turns: Int) -> Bool {
       and state.game().minute <= goal
 
     due = state.rigs.all_by(it => it.next_turn).through(goal).limit(1).to_list()
-    [(owner, next)] = due else {
+    [(owner, first)] = due else {
       state.set_game(Game { ..game, minute: goal })
       return true
     }
@@ -62,16 +62,11 @@ fn advance(edit state: State, now: Moment, most_turns: Int) -> Bool {
     if taken == most_turns { break }
 
     // An older release may have left a load overdue, and its fee isn't backdated.
-    (scheduled, _, _, _) =
-      next.next_turn() else panic("a rig with a turn to take has a time for it")
-    minute = if next.has_missed_load(state.game().minute) { state.game().minute } else { scheduled }
-    if not (state.game().minute <= minute <= goal) { panic("turns come in order") }
-    state.set_game(Game { ..game, minute })
-
-    // Loads are dropped, and parked rigs leave, before the passing trucks of their minute arrive.
-    is_early = next.has_missed_load(minute) or next.log.activity is :parked(_, _)
-    crowd_until = if is_early { minute - 1 } else { minute }
-    change_rig(edit state, owner, crowd_until, (rig, turn) => rig.take_turn(edit turn))
+    var next = first.next_turn() else panic("a rig with a turn to take has a time for it")
+    if next.kind is :drop { next.minute = max(next.minute, state.game().minute) }
+    if not (state.game().minute <= next.minute <= goal) { panic("turns come in order") }
+    state.set_game(Game { ..game, minute: next.minute })
+    change_rig(edit state, owner, next.crowd_until(), (rig, turn) => rig.take_turn(edit turn))
   }
 
   false

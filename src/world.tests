@@ -91,7 +91,7 @@ test "the request to leave plays no turn and deletes no history, so it's always 
   var state = new_game(["a", "b"])
   play_until(edit state, 600)
   for owner in ["a", "b"] { order(edit state, owner, sleep_in_town) }
-  (due, _, _, _) = rig_of(state, "b").next_turn() else panic("it's on the road")
+  due = rig_of(state, "b").next_turn()?.minute else panic("it's on the road")
   entries = state.entries.all().to_list()
 
   now = each(600, due - 1, due, 1_000_000)

@@ -26,8 +26,8 @@ pub fn Forecast.new(
 
   // It ends when the rig stands idle, even if that's with loads still booked.
   trial.set_route(edit turn, steps, margin)
-  while trial.log.until is not none and trial.next_turn() is some((minute, _, _, _)) {
-    turn.now = minute
+  while trial.log.until is not none and trial.next_turn() is some(next) {
+    turn.now = next.minute
     trial.take_turn(edit turn)
   }
 

@@ -67,8 +67,8 @@ fn fresh_rig_for(load: Load) -> Rig {
   var turn = Turn { now: load.pickup.opens - 7 * day, luck: none, lot: Lot(1) }
   var fresh = Rig("Mule", turn.now)
   fresh.set_route(edit turn, [:go(load.pickup.place)], none)
-  while fresh.next_turn() is some((minute, _, _, _)) {
-    turn.now = minute
+  while fresh.next_turn() is some(next) {
+    turn.now = next.minute
     fresh.take_turn(edit turn)
   }
 

@@ -1,6 +1,6 @@
 // A player's truck, and how its driver follows the route. A rig takes a turn when its activity
 // ends, it misses a pickup or its orders change, and nothing happens to it in between.
-part accounting, bookings, driving, hauling, margins, parking, rerouting
+part accounting, bookings, driving, hauling, margins, parking, rerouting, turn_order
 
 import server/store
 import ./atlas { Place, Road }
@@ -54,43 +54,6 @@ pub fn Rig.new(name: Str, now: Minute, join_number: Int = 0) -> Rig {
 
 // Where the rig is, or where it's headed if it's moving.
 pub fn Rig.place(self) -> Place { @log.activity.place() }
-
-// Rigs take their turns in this order. Within a minute, missed loads are dropped and then parked
-// rigs go, so a space that's left then is free for that minute's arrivals. Among those, whoever set
-// out first is ahead, and then whoever joined first.
-pub fn Rig.next_turn(self) -> (Minute, Int, Minute, Int)? {
-  if @next_drop() is some(minute) and minute <= (@log.until else minute) {
-    return (minute, 0, @log.since, @join_number)
-  }
-
-  (try @log.until, if @log.activity is :parked(_, _) { 1 } else { 2 }, @log.since, @join_number)
-}
-
-// That order is the one in NOTES.md, for any two rigs.
-pub proof fn turns_go_by_arrival(one: Rig, other: Rig) {
-  claim (one.next_turn() is none) == (one.log.until is none and one.booked.is_empty())
-  claim if one.next_turn() is some((due, _, _, _)) { is_first_due(one, due) }
-  claim if one.next_turn() is some(first) and other.next_turn() is some(second) {
-    (first < second) == is_ahead(one, first.0, other, second.0)
-  }
-}
-
-// Whether this is the first minute in which the rig's activity ends or it has missed a load.
-spec fn is_first_due(rig: Rig, due: Int) -> Bool {
-  (rig.log.until == due or is_overdue(rig, due))
-    and due <= (rig.log.until else due)
-    and not is_overdue(rig, due - 1)
-}
-
-spec fn is_ahead(one: Rig, due: Int, other: Rig, other_due: Int) -> Bool {
-  if due != other_due { return due < other_due }
-  drops = is_overdue(one, due)
-  if drops != is_overdue(other, due) { return drops }
-  is_parked = one.log.activity is :parked(_, _)
-  if not drops and is_parked != (other.log.activity is :parked(_, _)) { return is_parked }
-  if one.log.since != other.log.since { return one.log.since < other.log.since }
-  one.join_number < other.join_number
-}
 
 // Drops the loads that have been missed. If there are none, it ends the present activity, whose
 // time has come, and begins the next. So a rig may take two turns in a minute.

@@ -23,8 +23,8 @@ fn Trip.move_to(edit self, now: Minute) {
 }
 
 fn Trip.run_until(edit self, end: Minute) {
-  while @rig.next_turn() is some((now, _, _, _)) and now <= end {
-    @move_to(now)
+  while @rig.next_turn() is some(next) and next.minute <= end {
+    @move_to(next.minute)
     @rig.take_turn(edit @turn)
   }
 
