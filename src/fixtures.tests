@@ -4,14 +4,19 @@ import ./game/clock { Minute }
 import ./game/freight { Load, LoadId, Window }
 import ./game/luck { Luck }
 import ./game/rig { Rig }
-import ./game/route { Margin, Step }
+import ./game/route { Margin, Rest, Step }
 import ./state { State }
 import ./world
 
-pub fn new_game(owners: [Str], seed: Int = 1) -> State {
+pub const owners: [Str] = ["a", "b", "c", "d", "e"]
+
+// Marrow City has three spaces, and no passing trucks in the early afternoon.
+pub const sleep_in_town: List<Step> = [:rest(Rest { at: :marrow_city })]
+
+pub fn new_game(players: [Str], seed: Int = 1) -> State {
   var state = State {}
   world.open(edit state, Moment.epoch(), Luck { seed }, 1)
-  for owner in owners { state.rigs.insert(owner, Rig(owner, 0)) }
+  for owner in players { state.rigs.insert(owner, Rig(owner, 0)) }
   state
 }
 
@@ -44,4 +49,12 @@ pub fn hold(
   rig.book(lumber(id, pickup, delivery: pickup))
   state.rigs.put(owner, rig)
   state.bookings.insert(id, state.game().minute)
+}
+
+// When each of a rig's fees was charged, and for which load.
+pub fn fees(state: State, owner: Str) -> List<(Minute, LoadId)> {
+  state.payments.all().under(owner).values().filter_map(payment => {
+    :forfeit(id) = payment.reason else return none
+    (payment.at, id)
+  })
 }

@@ -9,6 +9,7 @@ import ./game/lot { Lot }
 import ./game/luck { Luck }
 import ./game/records { Night, Payment }
 import ./game/rig { Rig, TurnRank }
+import ./overdue
 
 // `minute` is how far the game has been played, which trails the clock after an outage.
 pub data Game { luck: Luck, clock: GameClock, minute: Minute, next_tick: Moment }
@@ -123,13 +124,10 @@ pub State is saved_state.Stored {
 
     tx.guard_rule("no order goes ahead of a turn that has come", after_all_turns)
 
-    // A load that an older release left overdue is dropped in the game's present minute.
     in_order = lots.all_new_values(
       before.lots,
       lot => lot.now,
-      now => {
-        rigs.all_by(it => it.next_turn).from(before.game().minute).before(now).count() == 0
-      },
+      now => not overdue.has_other_turn_before(after, now, reached: before.game().minute),
     )
 
     tx.guard_rule("no lot gets ahead of a rig that might arrive earlier", in_order)

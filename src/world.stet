@@ -10,6 +10,7 @@ import ./game/lot { Lot }
 import ./game/luck { Luck }
 import ./game/rig { BookingRefusal, Rig, Turn }
 import ./game/route { Margin, Step }
+import ./overdue
 import ./state { Game, History, Leaver, State, was_due }
 
 // Other writers wait for a change, so long work is split into changes of about this many rows.
@@ -40,7 +41,7 @@ pub fn catch_up(edit state: State, now: Moment) {
 }
 
 // Plays the game up to `now`, and returns false if that needs more than `most_turns`.
-fn advance(edit state: State, now: Moment, most_turns: Int) -> Bool {
+pub fn advance(edit state: State, now: Moment, most_turns: Int) -> Bool {
   claim state.has_game() and only_turns_were_taken(old state, state)
   claim if result { state.game().is_current(now) }
 
@@ -61,9 +62,8 @@ fn advance(edit state: State, now: Moment, most_turns: Int) -> Bool {
 
     if taken == most_turns { break }
 
-    // An older release may have left a load overdue, and its fee isn't backdated.
-    var next = first.next_turn() else panic("a rig with a turn to take has a time for it")
-    if next.kind is :drop { next.minute = max(next.minute, state.game().minute) }
+    scheduled = first.next_turn() else panic("a rig with a turn to take has a time for it")
+    next = overdue.reschedule(scheduled, state.game().minute)
     if not (state.game().minute <= next.minute <= goal) { panic("turns come in order") }
     state.set_game(Game { ..game, minute: next.minute })
     change_rig(edit state, owner, next.crowd_until(), (rig, turn) => rig.take_turn(edit turn))
@@ -139,9 +139,7 @@ pub fn lot_now(state: State, place: Place) -> Lot { lot_at(state, place, state.g
 // A stored lot is as the last rig left it, so this adds the passing trucks since then.
 fn lot_at(state: State, place: Place, minute: Minute) -> Lot {
   var lot = state.lots.get(place.name) else Lot(place.spaces)
-
-  // An older release may have saved it partway through the next minute.
-  crowd.catch_up(edit lot, state.game().luck, place, max(minute, lot.now))
+  crowd.catch_up(edit lot, state.game().luck, place, overdue.crowd_until(lot, minute))
   lot
 }
 
