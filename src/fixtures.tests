@@ -5,6 +5,7 @@ import ./game/freight { Load, LoadId, Window }
 import ./game/luck { Luck }
 import ./game/rig { Rig }
 import ./game/route { Margin, Rest, Step }
+import ./leaving
 import ./state { State }
 import ./world
 
@@ -28,6 +29,10 @@ pub fn play_until(edit state: State, minute: Minute) {
 
 pub fn order(edit state: State, owner: Str, steps: [Step], margin: Margin? = none) {
   world.set_route(edit state, owner, steps, margin)
+}
+
+pub fn remove_player(edit state: State, owner: Str, now: Minute) {
+  while not leaving.remove_batch(edit state, owner, real_time(now)) {}
 }
 
 pub fn rig_of(state: State, owner: Str) -> Rig { state.rigs.get(owner) else panic("no such rig") }

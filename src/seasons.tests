@@ -1,7 +1,7 @@
 // Plays whole games with careless players, for audit.tests to check.
 import random
 import server/saved_state
-import ./fixtures { new_game, order, play_until, real_time, rig_of }
+import ./fixtures { new_game, order, play_until, real_time, remove_player, rig_of }
 import ./game/atlas { Place }
 import ./game/clock { Minute }
 import ./game/crowd
@@ -91,9 +91,7 @@ fn Season.leave(edit self, owner: Str) {
   now = @now()
   @close_career(owner, now)
   for load in rig_of(@state, owner).booked { @give_up(load.id) }
-  @act(owner, state => {
-    while world.remove_player(edit state, owner, real_time(now)) {}
-  })
+  @act(owner, state => remove_player(edit state, owner, now))
 }
 
 fn Season.cancel_a_load(edit self, edit dice: random.Rng, owner: Str) {

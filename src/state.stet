@@ -38,8 +38,11 @@ pub RigIndexes is store.Indexes<Text, Rig> {
   }
 }
 
-// A deleted account, whose rig or history may still be here. See `world.clean_up`.
-pub data Leaver { next_step: Moment, found_room: Bool = false }
+// A deleted account, whose rig or history may still be here. `deletes_next` is whether the job's
+// next step deletes a batch, or only tests for room. See leaving.stet.
+pub data Leaver { next_step: Moment, deletes_next: Bool = false }
+
+pub Leaver is store.Row { deletes_next as "found_room" }
 
 pub data LeaverIndexes { next_step: store.Due }
 

@@ -1,6 +1,7 @@
 // These tests break each rule in `State.rules` on purpose. The game never does, so nothing else
 // would notice if a rule were weakened or removed.
 import ./fixtures { hold, new_game, order, play_until, real_time, rig_of }
+import ./leaving
 import ./world
 
 // Makes an edit to a game in which Ann's rig is ten minutes into a drive.
@@ -36,7 +37,7 @@ fn meddle(edit state: State, how: Meddling) {
   match how {
     :add_rig => state.rigs.insert("cy", Rig("Dozer", 610))
     :reroute => order(edit state, "ann", [:go(:juniper)]) catch _ { panic("it's a good route") }
-    :remove_rig => _ = world.remove_player(edit state, "ann", real_time(610))
+    :remove_rig => _ = leaving.remove_batch(edit state, "ann", real_time(610))
   }
 }
 
@@ -222,9 +223,9 @@ test "a long history that's deleted in batches breaks no rule" {
 
   while state.payments.count_under("ann") > 0 {
     expect rule_broken_from(state, "ann", 0, after => {
-      _ = world.remove_player(edit after, "ann", real_time(0))
+      _ = leaving.remove_batch(edit after, "ann", real_time(0))
     }) is none
 
-    _ = world.remove_player(edit state, "ann", real_time(0))
+    _ = leaving.remove_batch(edit state, "ann", real_time(0))
   }
 }

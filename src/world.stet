@@ -11,10 +11,14 @@ import ./game/luck { Luck }
 import ./game/rig { BookingRefusal, Rig, Turn }
 import ./game/route { Margin, Step }
 import ./overdue
-import ./state { Game, History, Leaver, State, was_due }
+import ./state { Game, History, State, was_due }
 
 // Other writers wait for a change, so long work is split into changes of about this many rows.
-const batch_size = 500
+pub const batch_size = 500
+
+// The time for a job's next step, when it has more to do now. `jobs.when_due` saves a step only if
+// it gives its row a new time, so this is the last one, moved on too little to cause a wait.
+pub fn at_once(last_step: Moment) -> Moment { last_step + 1ms }
 
 // Starts the game if this is the server's first run, and sets its pace.
 pub fn open(edit state: State, now: Moment, luck: Luck, pace: Pace) {
@@ -27,11 +31,16 @@ pub fn open(edit state: State, now: Moment, luck: Luck, pace: Pace) {
   state.set_game(Game { ..game, clock: game.clock.at_pace(pace, now, game.minute), next_tick: now })
 }
 
-// The background job's step.
+// One step of the job that keeps the game up with the clock.
 pub fn tick(edit state: State, edit tx: Tx, _key: Int) {
   is_current = advance(edit state, tx.now, batch_size)
   game = state.game()
-  next_tick = if is_current { game.clock.start_of(game.minute + 1) } else { game.next_tick + 1ms }
+  next_tick = if is_current {
+    game.clock.start_of(game.minute + 1)
+  } else {
+    at_once(game.next_tick)
+  }
+
   state.set_game(Game { ..game, next_tick })
 }
 
@@ -40,7 +49,7 @@ pub fn catch_up(edit state: State, now: Moment) {
   if not advance(edit state, now, batch_size) { fail error.new(503, code: "catching_up") }
 }
 
-// Plays the game up to `now`, and returns false if that needs more than `most_turns`.
+// Plays the game toward `now`, for `most_turns` at most, and returns whether it got there.
 pub fn advance(edit state: State, now: Moment, most_turns: Int) -> Bool {
   claim state.has_game() and only_turns_were_taken(old state, state)
   claim if result { state.game().is_current(now) }
@@ -141,58 +150,4 @@ fn lot_at(state: State, place: Place, minute: Minute) -> Lot {
   var lot = state.lots.get(place.name) else Lot(place.spaces)
   crowd.catch_up(edit lot, state.game().luck, place, overdue.crowd_until(lot, minute))
   lot
-}
-
-// Deletes the rig of a player who has left, and returns whether it's gone. It stays if catching up
-// needs more than `most_turns`, so that its space isn't freed in the past.
-pub fn remove_rig(edit state: State, owner: Str, now: Moment, most_turns: Int) -> Bool {
-  if state.rigs.has(owner) and not advance(edit state, now, most_turns) { return false }
-
-  if state.rigs.get(owner) is some(rig) {
-    if rig.log.activity is :parked(place, :lot) {
-      var lot = lot_now(state, place)
-      lot.release_rig()
-      state.lots.put(place.name, lot)
-    }
-
-    for load in rig.booked { state.bookings.remove(load.id) }
-    state.rigs.remove(owner)
-  }
-
-  true
-}
-
-// Deletes their rig, and a batch of their history. Returns whether there may be more.
-pub fn remove_player(edit state: State, owner: Str, now: Moment) -> Bool {
-  // A new table won't compile until it's listed here.
-  State {
-    games: _,
-    rigs: _,
-    lots: _,
-    bookings: _,
-    entries: _,
-    payments: _,
-    nights: _,
-    leavers: _,
-    join_numbers: _,
-    last_join_number: _,
-  } = state
-
-  if not remove_rig(edit state, owner, now, batch_size) { return true }
-
-  state.join_numbers.remove(owner)
-  removed = state.entries.remove_range(:under(owner), batch_size).size
-    + state.payments.remove_range(:under(owner), batch_size).size
-    + state.nights.remove_range(:under(owner), batch_size).size
-  removed > 0
-}
-
-// The background job's step for a player who has left. On a full disk, the store would take a batch
-// of deletions out of the reserve that other players need in order to leave. So each batch waits
-// for a step that deletes nothing, which is saved only if the disk has room.
-pub fn clean_up(edit state: State, owner: Str, now: Moment) {
-  Leaver { next_step, found_room } =
-    state.leavers.get(owner) else panic("a row that's due is there")
-  if found_room and not remove_player(edit state, owner, now) { return state.leavers.remove(owner) }
-  state.leavers.put(owner, Leaver { next_step: next_step + 1ms, found_room: not found_room })
 }

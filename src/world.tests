@@ -72,30 +72,6 @@ test "a player's change is refused while the game is far behind" {
   expect play_until(edit state, 1_000_000) fails error.Error { status: 503, .. }
 }
 
-test "a player who leaves gives up their space and their records, and nobody else's" {
-  var state = new_game(["a", "b"])
-  play_until(edit state, 600)
-  for owner in ["a", "b"] { order(edit state, owner, sleep_in_town) }
-  play_until(edit state, 900)
-  while remove_player(edit state, "a", real_time(900)) {}
-
-  expect state.rigs.all().keys() == ["b"] and lot_now(state, :marrow_city).rigs == 1
-  expect state.entries.size() == 3 and state.entries.count_under("b") == 3
-  expect state.payments.all().keys() == [("b", 0)]
-}
-
-test "the request to leave plays no turn and deletes no history, so it's always a small change" {
-  var state = new_game(["a", "b"])
-  play_until(edit state, 600)
-  for owner in ["a", "b"] { order(edit state, owner, sleep_in_town) }
-  due = rig_of(state, "b").next_turn()?.minute else panic("it's on the road")
-  entries = state.entries.all().to_list()
-
-  now = each(600, due - 1, due, 1_000_000)
-  expect remove_rig(edit state, "a", real_time(now), most_turns: 0) == (now < due)
-  expect state.rigs.has("a") == (now >= due) and state.entries.all().to_list() == entries
-}
-
 test "catching up in batches gives the same game, even if one ends partway through a minute" {
   var whole = new_game(owners)
   for owner in owners { order(edit whole, owner, sleep_in_town + [:go(:cinder_bay)]) }
@@ -144,24 +120,6 @@ test "a rig whose rest is over leaves before that minute's passing trucks arrive
 
   play_until(edit state, arrival + 1)
   expect lot_now(state, :marrow_city).passing == if late == 0 { [arrival + 600] } else { [] }
-}
-
-test "a passing truck that found a lot full doesn't get the space of a player who leaves later" {
-  var state = new_game(owners[..3])
-  play_until(edit state, 700)
-  for owner in owners[..3] { order(edit state, owner, sleep_in_town) }
-  turned_away = crowd.arrivals(state.game().luck, :marrow_city, 720)[0]
-  while remove_player(edit state, "a", real_time(turned_away)) {}
-  expect lot_now(state, :marrow_city).free_spaces() == 1
-}
-
-test "a load that was picked up before its player left stays off the board" {
-  var state = new_game(["a"])
-  load = board(state).max_by(it => it.pickup.closes) else panic("the board has loads")
-  _ = book(edit state, "a", load.id)
-  order(edit state, "a", [:pick_up(load.id)])
-  while remove_player(edit state, "a", real_time(load.pickup.closes)) {}
-  expect state.rigs.size() == 0 and state.bookings.has(load.id)
 }
 
 test "a space that's left because of a drop is free for that minute's passing trucks" {

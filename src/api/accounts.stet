@@ -1,12 +1,11 @@
 // Signing up, logging in and leaving.
 import server/account
 import server/http { Anyone, NoLimit, Request, Response, SignedIn }
-import server/jobs
 import server/members
 import server/saved_state { Draft }
 import server/verbs { Verbs }
-import ../state { Leaver, database }
-import ../world
+import ../leaving
+import ../state { database }
 
 pub fn add_routes(edit router: http.Router<Text>) {
   router.write("POST /logout", log_out)
@@ -18,20 +17,7 @@ pub fn add_routes(edit router: http.Router<Text>) {
     group.write("DELETE /me", leave)
   })
 
-  members.on_removed(edit router, database, (state, tx, id) => {
-    state.leavers.put(id, Leaver { next_step: tx.now })
-  })
-
-  database.background(edit router, operator => {
-    jobs.when_due(
-      database,
-      s => s.leavers.times(it => it.next_step),
-      (state, tx, id) => {
-        tx.act_for(operator, id)
-        world.clean_up(edit state, tx.user_id, tx.now)
-      },
-    )
-  })
+  leaving.add_jobs(edit router)
 }
 
 // server/members limits these two itself. Give any other route that lets anyone write a rate limit
@@ -59,10 +45,7 @@ fn leave(caller: SignedIn<Text>, request: Request) -> Response {
   database.write(request, caller, (state, tx) => {
     tx.allow_when_full()
     members.remove_account(edit tx, tx.user_id, members.as_self(), database)
-
-    // The rig goes in the same change if it can, or it would play on through an outage that began
-    // now. A full server takes only a small change, so turns and history are left to the job.
-    _ = world.remove_rig(edit state, tx.user_id, tx.now, most_turns: 0)
+    leaving.begin(edit state, tx.user_id, tx.now)
     http.empty(204)
   })
 }
