@@ -23,10 +23,15 @@ fn Rig.take_rest(edit self, edit turn: Turn, rest: Rest) -> Progress {
 
   if not @bed_down(edit turn, @prospect(rest, turn.now)) { return :next_step }
 
-  end = rest.end(began: turn.now - @log.hours_at(turn.now).rested)
+  end = @end_of(rest, turn.now)
   if end <= turn.now { return @finish_step() }
   @stay_parked(edit turn, end)
   :busy
+}
+
+// When a rest is over, counting what the driver has rested already.
+fn Rig.end_of(self, rest: Rest, now: Minute) -> Minute {
+  rest.end(began: now - @log.hours_at(now).rested)
 }
 
 fn Rig.prospect(self, rest: Rest, now: Minute) -> Prospect {

@@ -16,31 +16,32 @@ pub fn Rig.set_route(edit self, edit turn: Turn, steps: [Step], margin: Margin?)
   in_trailer = if @log.activity is :unloading(_, _) { none } else { @trailer?.id }
   route.validate(steps, @booked.map(load => load.id), in_trailer, turn.now)
 
-  // Looking at the same orders afresh could end a stop short early, by counting a rest as taken.
-  is_unchanged = margin is not none and margin == @margin and steps == @route
-  if is_unchanged and not @is_due_to_leave_mid_rest(turn.now) { return }
+  if @is_best_left_alone(steps, margin, turn.now) { return }
 
   @route = steps
   @margin = margin
-  @rest_here_if_listed()
+  if @first_rest_here() is some(rest) { @route[0] = :rest(rest) }
   @reconsider(edit turn)
 }
 
-// A driver who's asleep at a fallback of a new route's first step takes that rest where they are.
-fn Rig.rest_here_if_listed(edit self) {
-  :parked(place, :lot | :ramp) = @log.activity else return
-  if @route.first() is some(:rest(rest)) and rest.fallbacks.find(place) is some(index) {
-    @route[0] = :rest(rest.from_fallback(index))
-  }
+// The route's first step, as it would be taken where the driver is, if it's a rest that names their
+// lot or ramp.
+fn Rig.first_rest_here(self) -> Rest? {
+  :parked(place, :lot | :ramp) = @log.activity else return none
+  :rest(rest) = (try @route.first()) else return none
+  rest.from_lot(place)
 }
 
-// Whether the first step is a rest that names the driver's lot or ramp, and outlasts their stay.
-fn Rig.is_due_to_leave_mid_rest(self, now: Minute) -> Bool {
-  @log.activity is :parked(place, :lot | :ramp)
-    and @route.first() is some(:rest(rest))
-    and (rest.at == place or rest.fallbacks.has(place))
-    and @log.until is some(leaves)
-    and leaves < rest.end(began: now - @log.hours_at(now).rested)
+// Whether these orders are the rig's own, sent back, and should change nothing. Acting on them
+// afresh could end a stop short early, by counting a rest as taken. Only a driver with a margin
+// stops short, so a route with none is always acted on.
+fn Rig.is_best_left_alone(self, steps: [Step], margin: Margin?, now: Minute) -> Bool {
+  if margin is none or margin != @margin or steps != @route { return false }
+
+  // A rest here that would outlast the driver's stay is still taken, since it only adds sleep.
+  rest = @first_rest_here() else return true
+  leaves = @log.until else return true
+  leaves >= @end_of(rest, now)
 }
 
 spec fn is_sent_back(rig: Rig, steps: [Step], margin: Margin?) -> Bool {

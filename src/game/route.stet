@@ -28,6 +28,12 @@ pub fn Rest.from_fallback(self, index: Size) -> Rest {
   Rest { ..self, at: @fallbacks[index], fallbacks: @fallbacks[index + 1..] }
 }
 
+// The same rest from one of the lots that it names, or none if it doesn't name this one.
+pub fn Rest.from_lot(self, place: Place) -> Rest? {
+  if @fallbacks.find(place) is some(index) { return @from_fallback(index) }
+  if @at == place { self } else { none }
+}
+
 // The same rest at the place where the driver has had to stop.
 pub fn Rest.only_at(self, place: Place) -> Rest { Rest { ..self, at: place, fallbacks: [] } }
 
