@@ -20,33 +20,29 @@ fn Rig.head_for(edit self, edit turn: Turn, goal: Place) -> Bool {
     heeds_margin(old self, @log, atlas.next_road((old self).place(), goal), margin, turn.now)
   }
 
-  driver = @log.hours_at(turn.now)
-  is_out_of_time = driver.driving_left() == 0
-  is_there = @place() == goal
-
-  if not is_there and @margin is some(margin) {
-    road = atlas.next_road(@place(), goal)
-    needed = delays.slow_minutes(road) + margin
-    if driver.driving_left() < needed {
-      @stop_short(edit turn, road, needed)
-      return false
-    }
+  if @place() != goal {
+    @set_out(edit turn, atlas.next_road(@place(), goal))
+    return false
   }
 
   // In the yard, a driver with no time left takes no step at all, even one to where they are.
-  if is_out_of_time and @log.activity is :parked(_, berth) and (berth is :yard or not is_there) {
-    @stay_parked(edit turn, turn.now + driver.rest_needed())
-  } else if is_there {
-    return true
-  } else if is_out_of_time {
-    @recover(edit turn, @place(), 0)
-  } else {
-    road = atlas.next_road(@place(), goal)
-    traffic = delays.traffic_minutes(turn.luck, road, turn.now)
-    @begin(edit turn, :driving(road, traffic), turn.now + road.miles + traffic)
+  if @log.activity is :parked(_, :yard) and @sleep_on_if_out_of_time(edit turn) { return false }
+  true
+}
+
+// Begins a road, or else does what a driver with too little time for it has to.
+fn Rig.set_out(edit self, edit turn: Turn, road: Road) {
+  left = @log.hours_at(turn.now).driving_left()
+  if @margin is some(margin) {
+    needed = delays.slow_minutes(road) + margin
+    if left < needed { return @stop_short(edit turn, road, needed) }
   }
 
-  false
+  if @sleep_on_if_out_of_time(edit turn) { return }
+  if left == 0 { return @recover(edit turn, @place(), 0) }
+
+  traffic = delays.traffic_minutes(turn.luck, road, turn.now)
+  @begin(edit turn, :driving(road, traffic), turn.now + road.miles + traffic)
 }
 
 // How far a rig gets along a road in some minutes of driving.

@@ -38,14 +38,10 @@ fn Rig.reach_dock(edit self, edit turn: Turn, window: Window, id: LoadId) -> Boo
   claim if result { not @log.is_parked_out_of_time(turn.now) }
 
   if not @head_for(edit turn, window.place) { return false }
+  if @sleep_on_if_out_of_time(edit turn) { return false }
+  if turn.now >= window.opens { return true }
 
-  driver = @log.hours_at(turn.now)
-  is_parked = @log.activity is :parked(_, _)
-  if is_parked and driver.driving_left() == 0 {
-    @stay_parked(edit turn, turn.now + driver.rest_needed())
-  } else if turn.now >= window.opens {
-    return true
-  } else if is_parked {
+  if @log.activity is :parked(_, _) {
     @stay_parked(edit turn, window.opens)
   } else {
     @begin(edit turn, :waiting(window.place, id), window.opens)

@@ -122,6 +122,15 @@ fn Rig.stay_parked(edit self, edit turn: Turn, until: Minute) {
   }
 }
 
+// A parked driver with no time left keeps their berth until they have some, rather than leave for a
+// road or a dock. Returns whether they do.
+fn Rig.sleep_on_if_out_of_time(edit self, edit turn: Turn) -> Bool {
+  driver = @log.hours_at(turn.now)
+  if @log.activity is not :parked(_, _) or driver.driving_left() > 0 { return false }
+  @stay_parked(edit turn, turn.now + driver.rest_needed())
+  true
+}
+
 // Whether the driver is in a lot or on a ramp at one of these places, with some of the rest to go.
 spec fn is_mid_rest(log: Logbook, places: [Place], rest: Rest, now: Minute) -> Bool {
   log.activity is :parked(place, :lot | :ramp)
