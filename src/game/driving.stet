@@ -75,6 +75,11 @@ fn Rig.recover(edit self, edit turn: Turn, yard: Place, miles: Int) {
   if @route.first() is some(:rest(rest)) { @route[0] = :rest(rest.only_at(yard)) }
 }
 
+fn Rig.finish_tow(edit self, edit turn: Turn) {
+  @park(edit turn, :yard)
+  @write_night(edit turn, :towed)
+}
+
 // Fuel is paid for at each stop, so that the earnings don't have a line for every road.
 fn Rig.buy_fuel(edit self, edit turn: Turn) {
   miles = replace(edit @unbilled_miles, 0)

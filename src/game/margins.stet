@@ -10,7 +10,7 @@ fn Rig.stop_short(edit self, edit turn: Turn, road: Road, needed: Int) {
   driver = @log.hours_at(turn.now)
   was_parked = @log.activity is :parked(_, _)
   stop = ShortStop { minutes_left: driver.driving_left(), toward: road.to }
-  _ = @bed_down(edit turn, :stopped_short(stop))
+  @bed_down(edit turn, :stopped_short(stop))
 
   // One who has pulled in on the way to bed takes that rest here.
   if not was_parked and @route.first() is some(:rest(rest)) {

@@ -6,8 +6,8 @@ const ramp_ticket = 250
 // After this long in a space or on a ramp, a rig goes on resting in the yard.
 const longest_stay = weekly_rest
 
-// Where a driver could go from the lot that they're trying, if it's full.
-type Prospect = fallback(Rest) | nowhere_left | out_of_reach | stopped_short(ShortStop)
+// Why a driver's search for a bed went no further.
+type Ending = found_space | nowhere_left | out_of_reach | stopped_short(ShortStop) | towed
 
 fn Rig.take_rest(edit self, edit turn: Turn, rest: Rest) -> Progress {
   proved require @log.activity is not :towed(_)
@@ -20,8 +20,7 @@ fn Rig.take_rest(edit self, edit turn: Turn, rest: Rest) -> Progress {
   claim if result is :next_step { @log.activity is not :towed(_) }
 
   if not @head_for(edit turn, rest.at) { return :busy }
-
-  if not @bed_down(edit turn, @prospect(rest, turn.now)) { return :next_step }
+  if not @look_for_bed(edit turn, rest) { return :next_step }
 
   end = @end_of(rest, turn.now)
   if end <= turn.now { return @finish_step() }
@@ -34,12 +33,33 @@ fn Rig.end_of(self, rest: Rest, now: Minute) -> Minute {
   rest.end(began: now - @log.hours_at(now).rested)
 }
 
-fn Rig.prospect(self, rest: Rest, now: Minute) -> Prospect {
-  claim if result is :fallback(_) { not @log.is_out_of_time(now) }
+// Parks the rig at its rest's lot or on that lot's ramp, unless the lot is full and the driver can
+// go on to a fallback. Returns whether it's parked.
+fn Rig.look_for_bed(edit self, edit turn: Turn, rest: Rest) -> Bool {
+  claim is_accounted_for(old self, self, old turn, turn)
+  claim fees(turn) == fees(old turn)
+  claim result == (@log.activity is :parked(_, _))
 
-  if rest.fallbacks.is_empty() { return :nowhere_left }
-  index = rest.fallbacks.find_where(it => @is_within_reach(it, now)) else return :out_of_reach
-  :fallback(rest.from_fallback(index))
+  if @log.activity is :parked(_, _) { return true }
+
+  if @try_lot(edit turn) {
+    @write_night(edit turn, :found_space)
+  } else if @next_fallback(rest, turn.now) is some(onward) {
+    @route[0] = :rest(onward)
+    return false
+  } else {
+    @park_on_ramp(edit turn)
+    @write_night(edit turn, if rest.fallbacks.is_empty() { :nowhere_left } else { :out_of_reach })
+  }
+
+  true
+}
+
+// The same rest, from the first of its fallbacks that the driver has time for.
+fn Rig.next_fallback(self, rest: Rest, now: Minute) -> Rest? {
+  claim if result is not none { not @log.is_out_of_time(now) }
+
+  rest.from_fallback(try rest.fallbacks.find_where(it => @is_within_reach(it, now)))
 }
 
 // At the end of the route, the driver still needs a place for the night. After that the rig waits
@@ -48,7 +68,7 @@ fn Rig.stand_down(edit self, edit turn: Turn) {
   claim is_accounted_for(old self, self, old turn, turn)
   claim fees(turn) == fees(old turn)
 
-  _ = @bed_down(edit turn, :nowhere_left)
+  @bed_down(edit turn, :nowhere_left)
 
   sleep_left = daily_rest - @log.hours_at(turn.now).rested
   if sleep_left > 0 and @log.activity is not :parked(_, :yard) {
@@ -58,28 +78,21 @@ fn Rig.stand_down(edit self, edit turn: Turn) {
   }
 }
 
-// Parks the rig where it is, unless the lot is full and the driver can go on to a fallback. Returns
-// whether it's parked.
-fn Rig.bed_down(edit self, edit turn: Turn, prospect: Prospect) -> Bool {
-  proved require prospect is not :fallback(_) or not @log.is_out_of_time(turn.now)
+// Parks a rig whose driver is going no further, in the lot where they are or else on its ramp.
+fn Rig.bed_down(edit self, edit turn: Turn, ending: Ending) {
   claim is_accounted_for(old self, self, old turn, turn)
   claim fees(turn) == fees(old turn)
-  claim result == (@log.activity is :parked(_, _))
+  claim @log.activity is :parked(_, _)
 
-  if @log.activity is :parked(_, _) or @try_lot(edit turn, prospect) { return true }
-  if prospect is :fallback(rest) {
-    @route[0] = :rest(rest)
-    return false
-  }
-
-  @park_on_ramp(edit turn, prospect)
-  true
+  if @log.activity is :parked(_, _) { return }
+  if not @try_lot(edit turn) { @park_on_ramp(edit turn) }
+  @write_night(edit turn, ending)
 }
 
 // Returns whether the rig got a space.
-fn Rig.try_lot(edit self, edit turn: Turn, prospect: Prospect) -> Bool {
+fn Rig.try_lot(edit self, edit turn: Turn) -> Bool {
   if turn.lot.admit(:rig) {
-    @park(edit turn, :lot, prospect)
+    @park(edit turn, :lot)
     return true
   }
 
@@ -88,27 +101,32 @@ fn Rig.try_lot(edit self, edit turn: Turn, prospect: Prospect) -> Bool {
   false
 }
 
-fn Rig.park_on_ramp(edit self, edit turn: Turn, prospect: Prospect) {
-  @park(edit turn, :ramp, prospect)
+fn Rig.park_on_ramp(edit self, edit turn: Turn) {
+  @park(edit turn, :ramp)
   @add_payment(edit turn, :ticket, -ramp_ticket)
 }
 
-fn Rig.park(edit self, edit turn: Turn, berth: Berth, prospect: Prospect = :nowhere_left) {
+fn Rig.park(edit self, edit turn: Turn, berth: Berth) {
   @begin(edit turn, :parked(@place(), berth), none)
+}
+
+// Gives a rig that has just parked an account of its night, if a lot was full or it stopped short.
+fn Rig.write_night(edit self, edit turn: Turn, ending: Ending) {
+  :parked(place, berth) = @log.activity else panic("a night is written once the rig has parked")
   full_lots = replace(edit @full_lots, [])
-  short_stop: ShortStop? = if prospect is :stopped_short(stop) { stop } else { none }
-  if not full_lots.is_empty() or short_stop is not none {
-    lacks_time =
-      prospect is :out_of_reach | :stopped_short(_) or @log.hours_at(turn.now).driving_left() == 0
-    turn.nights.push(Night {
-      full_lots,
-      parked: turn.now,
-      place: @place(),
-      berth,
-      no_time_to_go_on: berth is :ramp and lacks_time,
-      short_stop,
-    })
-  }
+  short_stop: ShortStop? = if ending is :stopped_short(stop) { stop } else { none }
+  if full_lots.is_empty() and short_stop is none { return }
+
+  lacks_time =
+    ending is :out_of_reach | :stopped_short(_) or @log.hours_at(turn.now).driving_left() == 0
+  turn.nights.push(Night {
+    full_lots,
+    parked: turn.now,
+    place,
+    berth,
+    no_time_to_go_on: berth is :ramp and lacks_time,
+    short_stop,
+  })
 }
 
 fn Rig.stay_parked(edit self, edit turn: Turn, until: Minute) {

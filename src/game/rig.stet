@@ -98,7 +98,7 @@ pub fn Rig.take_turn(edit self, edit turn: Turn) {
 
   match @log.activity {
     :driving(road, traffic) => if not @finish_road(edit turn, road, traffic) { return }
-    :towed(_) => @park(edit turn, :yard)
+    :towed(_) => @finish_tow(edit turn)
     :unloading(_, _) => @finish_unloading(edit turn)
     :waiting(_, _) | :loading(_, _) | :parked(_, _) => {}
   }
