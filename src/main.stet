@@ -1,5 +1,6 @@
 // Miles Before Parking, a real-time trucking game. game/ has its rules, state.stet has the stored
-// data, and api/ has the routes. NOTES.md lists what must always hold.
+// data, world.stet plays the stored game, and api/ has the routes. NOTES.md lists what must always
+// hold.
 
 import cores
 import settings

@@ -116,8 +116,8 @@ fn give_order<E>(edit state: State, owner: Str, act: fn(edit Rig, edit Turn) fai
   change_rig(edit state, owner, state.game().minute, act)
 }
 
-// Gives a rig a turn at the game's present minute, and saves all that comes of it. The passing
-// trucks that arrive through `crowd_until` are ahead of it.
+// Has a rig take a turn or an order in the game's present minute, and saves all that comes of it.
+// The passing trucks that arrive through `crowd_until` are ahead of it.
 fn change_rig<E>(
   edit state: State,
   owner: Str,

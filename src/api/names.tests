@@ -1,4 +1,4 @@
-// The ticket's ranges, as numbers.
+// The ranges that README.md forbids, as numbers.
 const forbidden = [(0x0, 0x1f), (0x7f, 0x9f), (0x2028, 0x202e), (0x2066, 0x2069)]
 
 test "just the forbidden characters are refused in a new name, and hidden in an old one" {

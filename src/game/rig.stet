@@ -1,5 +1,5 @@
 // A player's truck, and how its driver follows the route. A rig takes a turn when its activity
-// ends, it misses a pickup or its orders change, and nothing happens to it in between.
+// ends or it misses a pickup. Between turns, only its owner's orders change it.
 part accounting, bookings, driving, hauling, margins, parking, rerouting, turn_order
 
 import server/store
@@ -38,7 +38,7 @@ pub type Rig {
 
 pub Rig is store.Row
 
-// What a rig is given for one turn, and what it leaves to be saved.
+// What a rig is given for one turn or order, and what it leaves to be saved.
 pub data Turn {
   now: Minute,
   luck: Luck?,  // It's none in a forecast.
