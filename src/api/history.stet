@@ -9,7 +9,7 @@ import ../game/atlas { Place }
 import ../game/clock { stamp }
 import ../game/freight { Dollars }
 import ../game/logbook { Berth }
-import ../game/records { Night, Payment }
+import ../game/records { Night }
 import ../state { State, database }
 import ./views { EntryView, PaymentView }
 import ./words

@@ -2,7 +2,7 @@
 // rule.
 import server/access_test { Customer }
 import server/request_search
-import server/scenarios { TestClient, anonymous, day }
+import server/scenarios { anonymous, day }
 import server/two_worlds
 import ./helpers {
   book, deliver, first_night, go, late_arrival, latest_load, leave, log_in, moment, newest_load,
