@@ -1,5 +1,5 @@
-// Checks the records of whole games as an inspector would. The checks are written from NOTES.md's
-// rules, and use none of the code that counts hours, spaces or money.
+// Checks the records of whole games as an inspector would. The checks are written from the rules in
+// README.md and NOTES.md, and use none of the code that counts hours, spaces or money.
 import ./api/words
 import ./game/atlas { Place, Road }
 import ./game/clock { Minute }

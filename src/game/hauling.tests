@@ -139,7 +139,7 @@ data Layover {
   open_for: Delay,
 }
 
-// The minutes from parking until the window is open and the driver has time, by NOTES.md's rules.
+// The minutes from parking until the window is open and the driver has time, by README.md's rules.
 fn Layover.wait(self) -> Int {
   used = @limit.leaving(@spare)
   var rested = max(@ordered, @opens)

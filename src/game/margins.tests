@@ -223,7 +223,7 @@ fn Onward.check(self) {
     rested = minutes
   }
 
-  // This counts the rest a minute at a time, by NOTES.md's rules, until there's time for the road.
+  // This counts the rest a minute at a time, by README.md's rules, until there's time for the road.
   needed = 94 + @margin
   while (rested < 600 and (660 - used.today < needed or 840 - used.shift - rested < needed))
       or (rested < 2040 and 3600 - used.week < needed) {
