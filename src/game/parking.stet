@@ -143,8 +143,9 @@ fn Rig.stay_parked(edit self, edit turn: Turn, until: Minute) {
 // A parked driver with no time left keeps their berth until they have some, rather than leave for a
 // road or a dock. Returns whether they do.
 fn Rig.sleep_on_if_out_of_time(edit self, edit turn: Turn) -> Bool {
+  if @log.activity is not :parked(_, _) { return false }
   driver = @log.hours_at(turn.now)
-  if @log.activity is not :parked(_, _) or driver.driving_left() > 0 { return false }
+  if driver.driving_left() > 0 { return false }
   @stay_parked(edit turn, turn.now + driver.rest_needed())
   true
 }
